@@ -1,0 +1,14 @@
+# Notes
+
+## Open questions
+- SPEC.md doesn't say what the trickster may know. Here it sees everything, including the run that the ant is about to make. So "tracking possible positions" means, for either computer player, the places that the ant could be in for all that the ant knows.
+- SPEC.md doesn't say whether the believed path is the bare count of steps. Here it includes the ant's corrections, so a moved landmark bends it too.
+
+## Rules that must always hold
+1. The ant is always exactly where its steps and the strides in force have taken it.
+2. Every trick is recorded when it's played and counts against the budget. No stride changes and no landmark moves without one.
+3. The computer ant steers only by its count and what it has sensed.
+4. When I'm the ant, nothing gives a trick away before the ending, except what I sense.
+5. The computer never rules out the place where the ant really is.
+6. The ant wins just when it gets home with all the food before the heat wins, and an ant that's left alone always can.
+7. A move that's refused or mistyped costs me nothing.
