@@ -1,0 +1,145 @@
+// The truth of a game, which only `Duel.play` changes.
+import ./chart { Chart, Landmark, Thing, things }
+import ./grid { Point, Run, Stride, nest }
+import ./journal { Entry, Journal, Sighting }
+import ./trick { Trick, budget }
+
+// The trick takes effect just before the run.
+pub data Turn { trick: Trick?, run: Run }
+
+pub type Duel {
+  pub readonly turns: List<Turn>,
+  pub readonly tricks_left: Size,
+  pub readonly position: Point,
+  pub readonly stride: Stride,
+  pub readonly desert: Chart,  // where things really are
+  pub readonly journal: Journal,
+}
+  // The ant is exactly where its steps and the strides in force have taken it.
+  claim @position.east == walked_east(@turns) and @position.north == walked_north(@turns)
+  // Every recorded trick counts against the budget.
+  claim @tricks_left + @turns.count(turn => turn.trick is not none) == budget
+  // Only a recorded trick changes the stride or moves anything.
+  claim @stride == stride_after(@turns)
+  claim @desert.crumbs == @journal.chart.crumbs
+  claim every landmark: Landmark {
+    @desert.landmarks[Int(landmark)].east
+      == @journal.chart.landmarks[Int(landmark)].east + moved_east(@turns, landmark)
+  }
+  claim every landmark: Landmark {
+    @desert.landmarks[Int(landmark)].north
+      == @journal.chart.landmarks[Int(landmark)].north + moved_north(@turns, landmark)
+  }
+  // The ant knows every step that it has taken, and takes none after the heat has won.
+  claim @journal.entries.size == @turns.size <= @journal.runs_allowed
+  claim every index, turn in @turns { @journal.entries[index].run == turn.run }
+
+spec fn stride_after(turns: [Turn]) -> Stride {
+  last = turns.last() else return :normal
+  if last.trick is some(:legs(stride)) { stride } else { stride_after(turns[..turns.size - 1]) }
+}
+
+spec fn walked_east(turns: [Turn]) -> Int {
+  last = turns.last() else return 0
+  walked_east(turns[..turns.size - 1])
+    + last.run.direction.eastward * (last.run.steps * stride_after(turns).cells)
+}
+
+spec fn walked_north(turns: [Turn]) -> Int {
+  last = turns.last() else return 0
+  walked_north(turns[..turns.size - 1])
+    + last.run.direction.northward * (last.run.steps * stride_after(turns).cells)
+}
+
+spec fn moved_east(turns: [Turn], landmark: Landmark) -> Int {
+  turns.sum(turn => match turn.trick {
+    some(:move(moved, direction, cells)) if moved == landmark => direction.eastward * cells
+    else => 0
+  })
+}
+
+spec fn moved_north(turns: [Turn], landmark: Landmark) -> Int {
+  turns.sum(turn => match turn.trick {
+    some(:move(moved, direction, cells)) if moved == landmark => direction.northward * cells
+    else => 0
+  })
+}
+
+pub fn Duel.new(chart: Chart, runs_allowed: Size) -> Duel {
+  Duel {
+    turns: [],
+    tricks_left: budget,
+    position: nest,
+    stride: :normal,
+    desert: chart,
+    journal: Journal { chart, runs_allowed },
+  }
+}
+
+pub table Refusal | message: Str {
+  game_over       | "The game is over."
+  no_tricks_left  | "You have no tricks left."
+  same_legs       | "The ant is on those already."
+  moved_already   | "Each landmark can only be moved once."
+}
+
+pub fn Duel.has_moved(self, landmark: Landmark) -> Bool {
+  @desert.place(:landmark(landmark)) != @journal.chart.place(:landmark(landmark))
+}
+
+// Why a turn with this trick can't be played now, or none if it can.
+pub fn Duel.refusal(self, trick: Trick?) -> Refusal? {
+  if @journal.outcome() is not none { return :game_over }
+  match try trick {
+    _ if @tricks_left == 0 => :no_tricks_left
+    :legs(stride) if stride == @stride => :same_legs
+    :move(landmark, _, _) if @has_moved(landmark) => :moved_already
+    else => none
+  }
+}
+
+pub fn Duel.play(edit self, turn: Turn) {
+  claim succeeds == ((old self).refusal(turn.trick) is none)
+  claim if fails { identical(self, old self) }
+
+  // The turn is recorded as it's played, and earlier ones aren't rewritten.
+  claim if succeeds { @turns == old @turns + [turn] }
+
+  // The ant learns nothing but its own run, and what it can sense from where it stops.
+  claim @journal.chart == old @journal.chart and @journal.runs_allowed == old @journal.runs_allowed
+  claim if succeeds {
+    @journal.entries
+      == old @journal.entries + [Entry { run: turn.run, sightings: sense(@desert, @position) }]
+  }
+
+  if @refusal(turn.trick) is some(refusal) { fail refusal }
+
+  if turn.trick is some(trick) {
+    @tricks_left -= 1
+    match trick {
+      :legs(stride) => @stride = stride
+      :move(landmark, direction, cells) => {
+        edit place = @desert.landmarks[Int(landmark)]
+        place = place.toward(direction, cells)
+      }
+    }
+  }
+
+  @position = @position.after(turn.run, @stride)
+  @turns.push(turn)
+  @journal.entries.push(Entry { run: turn.run, sightings: sense(@desert, @position) })
+}
+
+// What an ant senses when it stops at `position`.
+pub fn sense(desert: Chart, position: Point) -> List<Sighting> {
+  // Its senses never lie, and don't reach beyond their range.
+  claim every sighting in result {
+    position.plus(sighting.offset) == desert.place(sighting.thing)
+      and sighting.offset.east.abs() <= sighting.thing.sight()
+      and sighting.offset.north.abs() <= sighting.thing.sight()
+  }
+
+  things
+    .filter(thing => position.distance(desert.place(thing)) <= thing.sight())
+    .map(thing => Sighting { thing, offset: desert.place(thing).minus(position) })
+}

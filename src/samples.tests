@@ -1,0 +1,26 @@
+// A map and shorthand that several modules' tests share.
+import ./chart { Chart }
+import ./duel { Duel, Turn }
+import ./grid { Direction, Point, Run, Steps }
+import ./trick { Trick }
+
+pub fn at(east: Int, north: Int) -> Point { Point { east, north } }
+
+// The landmarks are the rock, the cactus, the bush and the twig.
+pub const sample_chart = Chart {
+  crumbs: [at(12, 0), at(12, 8), at(0, 8)],
+  landmarks: [at(6, -4), at(-8, 0), at(6, 4), at(-6, -8)],
+}
+
+pub fn turn(direction: Direction, steps: Steps, trick: Trick? = none) -> Turn {
+  Turn { trick, run: Run { direction, steps } }
+}
+
+// Fetches each crumb of the sample chart, and comes home.
+pub const tour: List<Turn> = [turn(:east, 6), turn(:north, 4), turn(:west, 6), turn(:south, 4)]
+
+pub fn played(turns: [Turn], runs_allowed: Size = 12) -> Duel {
+  var game = Duel(sample_chart, runs_allowed)
+  for next in turns { game.play(next) }
+  game
+}

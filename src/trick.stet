@@ -1,0 +1,11 @@
+// The tricks that the rules allow. Both sides know these.
+import ./chart { Landmark }
+import ./grid { Direction, Stride }
+
+pub const budget = 3
+
+// A move this long can mimic the longest run on the wrong legs.
+pub const max_shift = 6
+pub type Shift = Int where 1 <= it <= max_shift
+
+pub type Trick = legs(Stride) | move(landmark: Landmark, direction: Direction, cells: Shift)
