@@ -11,6 +11,10 @@ pub fn Sighting.is_in_reach(self) -> Bool {
 
 pub data Entry { run: Run, sightings: List<Sighting> }
 
+pub fn Entry.offset_of(self, thing: Thing) -> Point? {
+  @sightings.first_where(sighting => sighting.thing == thing)?.offset
+}
+
 pub fn Entry.reaches(self, thing: Thing) -> Bool {
   @sightings.any(sighting => sighting.thing == thing and sighting.is_in_reach())
 }

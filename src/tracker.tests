@@ -1,0 +1,68 @@
+import random
+import ./duel { Duel }
+import ./samples { at, played, turn }
+import ./trick { Trick }
+
+fn places(game: Duel) -> List<Point> { positions(track(game.journal)).map(((place, _)) => place) }
+
+test "a run over bare sand leaves three places" {
+  expect places(played([turn(:south, 4)])) == [at(0, -8), at(0, -4), at(0, -12)]
+}
+
+test "a crumb settles where the ant is, since it can't be moved" {
+  expect places(played([turn(:east, 4, :legs(:stilts))])) == [at(12, 0)]
+}
+
+test "a moved landmark fools the tracker, which keeps the truth in reserve" {
+  game = played([turn(:west, 3, :move(:cactus, :east, 3))])
+  expect places(game)[0] == at(-9, 0)
+  expect places(game).has(at(-6, 0))
+}
+
+test "once three tricks are certain, the count can be trusted" {
+  game = played([
+    turn(:east, 4, :legs(:stilts)),
+    turn(:north, 4, :legs(:normal)),
+    turn(:west, 4, :legs(:stilts)),
+    turn(:west, 5),
+  ])
+  expect places(game) == [at(-15, 8)]
+}
+
+fn random_trick(edit rng: random.Rng) -> Trick? {
+  match rng.below(8) {
+    0 => :legs(Stride.all[rng.below(3)])
+    1 | 2 => :move(Landmark.all[rng.below(4)], Direction.all[rng.below(8)], rng.between(1, 6))
+    else => none
+  }
+}
+
+// The ant is kept on the map, where it meets the landmarks again and again.
+test "the truth is never ruled out" (seed: u64) {
+  var rng = random.new(seed)
+  var game = Duel(Chart.scatter(edit rng), 24)
+  while game.journal.outcome() is none {
+    next = turn(Direction.all[rng.below(8)], rng.between(1, 6), random_trick(edit rng))
+    if game.position.after(next.run, game.stride).distance(nest) > 14 { continue }
+    game.play(next) catch _ { continue }
+    expect_truth_is_tracked(game)
+  }
+}
+
+test "the truth is never ruled out, however far the ant strays" (turns: List<duel.Turn>) {
+  var game = played([])
+  for next in turns {
+    game.play(next) catch _ { continue }
+  }
+
+  expect_truth_is_tracked(game)
+}
+
+fn expect_truth_is_tracked(game: Duel) {
+  expect track(game.journal).any(guess => {
+    guess.possibility.position == game.position
+      and guess.possibility.stride == game.stride
+      and guess.possibility.tricks_left >= game.tricks_left
+      and guess.chance > 0.0
+  })
+}
