@@ -49,6 +49,10 @@ pub fn Chart.place(self, thing: Thing) -> Point {
   }
 }
 
+pub fn Chart.is_in_sight(self, thing: Thing, viewer: Point) -> Bool {
+  viewer.distance(@place(thing)) <= thing.sight()
+}
+
 // Everything starts within this many cells of the nest, each way.
 pub const extent = Point { east: 14, north: 8 }
 

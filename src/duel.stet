@@ -140,6 +140,6 @@ pub fn sense(desert: Chart, position: Point) -> List<Sighting> {
   }
 
   things
-    .filter(thing => position.distance(desert.place(thing)) <= thing.sight())
+    .filter(thing => desert.is_in_sight(thing, position))
     .map(thing => Sighting { thing, offset: desert.place(thing).minus(position) })
 }

@@ -1,6 +1,6 @@
 // Works out from the ant's journal every place where it could be, and how likely each is.
 import ./chart { Chart, Landmark, Thing, things }
-import ./grid { Direction, Point, Stride, nest }
+import ./grid { Direction, Point, Run, Stride, nest }
 import ./journal { Entry, Journal }
 import ./trick { budget, max_shift }
 
@@ -59,12 +59,15 @@ pub fn Guess.with_any_legs(self) -> List<Guess> {
   })
 }
 
+pub fn Guess.after(self, run: Run) -> Guess {
+  position = @possibility.position.after(run, @possibility.stride)
+  Guess { ..self, possibility: Possibility { ..@possibility, position } }
+}
+
 fn follow(guesses: [Guess], chart: Chart, entry: Entry) -> List<Guess> {
   var chances = Map<Possibility, F64>()
-  var candidates = guesses.flat_map(guess => guess.with_any_legs())
-  for edit guess in candidates {
-    guess.possibility.position =
-      guess.possibility.position.after(entry.run, guess.possibility.stride)
+  for before in guesses.flat_map(guess => guess.with_any_legs()) {
+    var guess = before.after(entry.run)
     guess.explain(chart, entry) catch RuledOut(_) { continue }
     chances.get_or_insert(guess.possibility, 0.0) += guess.chance
   }
