@@ -1,9 +1,9 @@
 // The computer ant. It's given a journal and nothing else.
-import ./chart { Chart, Landmark, Thing, things }
-import ./grid { Direction, Run, Stride, max_steps }
-import ./journal { Journal }
+import ./chart { Chart, Landmark, Thing }
+import ./grid { Direction, Point, Run, Stride, max_steps }
+import ./journal { Journal, Sighting }
 import ./route { Goal }
-import ./tracker { Guess }
+import ./tracker { Guess, Possibility }
 
 pub data Plan {
   run: Run,
@@ -15,7 +15,7 @@ pub data Plan {
 const guesses_weighed = 16
 
 // The runs that the ant expects to lose if it's wrong about where it is and doesn't find out.
-const cost_of_doubt = 2.0
+const cost_of_doubt = 3.0
 
 // Among runs that are otherwise as good, this favors the one that ends nearest to its goal.
 const cost_of_a_cell = 0.02
@@ -48,7 +48,7 @@ pub fn plan(journal: Journal) -> Plan uses nothing {
 data Choice {
   run: Run,
   runs_to_go: F64,  // on average, if the ant then knew where it was
-  doubt: F64,       // the chance that it senses nothing, and its best guess is wrong
+  doubt: F64,       // the chance that it's then wrong about its position or its stride
 }
 
 fn cheapest(choices: [Choice], caution: F64) -> Run {
@@ -59,21 +59,33 @@ fn cheapest(choices: [Choice], caution: F64) -> Run {
 
 // `goals` has a list for each stride.
 fn weigh(run: Run, prospects: [Guess], goals: [List<Goal>], chart: Chart) -> Choice {
-  var runs_to_go = 0.0, blind = List<Guess>()
-  for prospect in prospects {
-    moved = prospect.after(run)
-    stop = moved.possibility.position
-    stride = moved.possibility.stride
-    goal = route.best_goal(goals[Int(stride)], stop, stride)
-    cost = F64(goal.runs_from(stop, stride)) + cost_of_a_cell * F64(stop.distance(goal.place))
-    runs_to_go += moved.chance * cost
-    if not things.any(thing => chart.is_in_sight(thing, stop)) { blind.push(moved) }
+  stops = prospects.map(prospect => prospect.after(run))
+  var runs_to_go = 0.0
+  for stop in stops {
+    Possibility { position, stride, .. } = stop.possibility
+    goal = route.best_goal(goals[Int(stride)], position, stride)
+    cells = position.distance(goal.place)
+    runs_to_go += stop.chance
+      * (F64(goal.runs_from(position, stride)) + cost_of_a_cell * F64(cells))
   }
 
-  var doubt = 0.0
-  for rank, (_, chance) in tracker.positions(blind) {
-    if rank > 0 { doubt += chance }
+  Choice { run, runs_to_go, doubt: doubt_after(stops, chart) }
+}
+
+// Of the stops that look alike, the ant will believe in the likeliest. This adds up the others.
+fn doubt_after(stops: [Guess], chart: Chart) -> F64 {
+  var chances = Map<(Sighting?, Point, Stride), F64>()
+  for stop in stops {
+    Guess { possibility, chance } = stop
+    view = possibility.first_sighting(chart)
+    chances.get_or_insert((view, possibility.position, possibility.stride), 0.0) += chance
   }
 
-  Choice { run, runs_to_go, doubt }
+  var likeliest = Map<Sighting?, F64>()
+  for (view, _, _), chance in chances {
+    edit best = likeliest.get_or_insert(view, 0.0)
+    best = max(best, chance)
+  }
+
+  chances.values().sum() - likeliest.values().sum()
 }

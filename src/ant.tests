@@ -23,10 +23,19 @@ test "it finds its way after a trick" {
   expect left_alone(played([turn(:west, 3, first)], runs_allowed: 14)).journal.outcome() == :home
 }
 
-test "in doubt, it goes out of its way to see a landmark" {
-  // It has crossed bare sand, and the quickest way on would show it nothing.
-  game = played([turn(:west, 5), turn(:northwest, 5)])
-  detour = plan(game.journal)
-  expect detour.checking == :cactus
-  expect game.desert.is_in_sight(:landmark(:cactus), game.position.after(detour.run, :normal))
+test "it often goes out of its way for a landmark, and then sees it" {
+  var detours = 0
+  for seed in 0..20 {
+    var rng = random.new(seed)
+    var game = Duel(Chart.scatter(edit rng), 14)
+    while game.journal.outcome() is none {
+      next = plan(game.journal)
+      game.play(Turn { trick: none, run: next.run })
+      landmark = next.checking else continue
+      expect game.desert.is_in_sight(:landmark(landmark), game.position)
+      detours += 1
+    }
+  }
+
+  expect detours >= 10
 }

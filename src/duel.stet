@@ -130,6 +130,13 @@ pub fn Duel.play(edit self, turn: Turn) {
   @journal.entries.push(Entry { run: turn.run, sightings: sense(@desert, @position) })
 }
 
+// The game as it would be after this turn, or none if the turn would be refused.
+pub fn Duel.after(self, turn: Turn) -> Duel? {
+  var next = copy self
+  next.play(turn) catch _ { return none }
+  next
+}
+
 // What an ant senses when it stops at `position`.
 pub fn sense(desert: Chart, position: Point) -> List<Sighting> {
   // Its senses never lie, and don't reach beyond their range.

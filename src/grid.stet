@@ -23,7 +23,8 @@ pub table Stride | cells: Int | legs: Str {
   stilts         | 3          | "stilts"
 }
 
-pub const max_steps = 6
+// With shorter runs, stumps would slow even an ant that knew of them, and beat every other trick.
+pub const max_steps = 12
 pub type Steps = Int where 1 <= it <= max_steps
 
 // The ant's move: a straight dash, during which it senses nothing.

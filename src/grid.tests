@@ -17,6 +17,7 @@ expect nest.distance(Point { east: -3, north: 2 }) == 3
 test "counts the runs to a goal" {
   expect nest.runs_to(Point { east: 1, north: -1 }, :normal) == 0
   expect nest.runs_to(Point { east: 13, north: 1 }, :normal) == 1
-  expect nest.runs_to(Point { east: 13, north: 1 }, :stumps) == 2
+  expect nest.runs_to(Point { east: 13, north: 1 }, :stumps) == 1
+  expect nest.runs_to(Point { east: 14, north: 1 }, :stumps) == 2
   expect nest.runs_to(Point { east: -10, north: 4 }, :normal) == 2
 }

@@ -24,7 +24,9 @@ pub fn best_goal(choices: [Goal], position: Point, stride: Stride) -> Goal {
     else panic("the nest is a goal when nothing else is")
 }
 
-// The runs that the whole trip takes on normal legs.
-pub fn par(chart: Chart) -> Int {
-  best_goal(goals(chart, Crumb.all, :normal), nest, :normal).runs_from(nest, :normal)
+pub fn runs_needed(chart: Chart, crumbs: [Crumb], position: Point, stride: Stride) -> Int {
+  best_goal(goals(chart, crumbs, stride), position, stride).runs_from(position, stride)
 }
+
+// The runs that the whole trip takes on normal legs.
+pub fn par(chart: Chart) -> Int { runs_needed(chart, Crumb.all, nest, :normal) }

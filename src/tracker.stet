@@ -1,7 +1,7 @@
 // Works out from the ant's journal every place where it could be, and how likely each is.
 import ./chart { Chart, Landmark, Thing, things }
 import ./grid { Direction, Point, Run, Stride, nest }
-import ./journal { Entry, Journal }
+import ./journal { Entry, Journal, Sighting }
 import ./trick { budget, max_shift }
 
 // What one possibility has to suppose about a landmark. A move is only supposed, and paid for, once
@@ -14,6 +14,28 @@ pub data Possibility {
   stride: Stride = :normal,
   tricks_left: Size = budget,
   landmarks: [Whereabouts; 4] = [:as_charted; 4],
+}
+
+// What the ant would expect to sense if this were how things stood. One sighting is enough to tell
+// two positions apart.
+pub fn Possibility.first_sighting(self, chart: Chart) -> Sighting? {
+  for thing in things {
+    place = @place_of(thing, chart) else continue
+    if @position.distance(place) <= thing.sight() {
+      return Sighting { thing, offset: place.minus(@position) }
+    }
+  }
+
+  none
+}
+
+fn Possibility.place_of(self, thing: Thing, chart: Chart) -> Point? {
+  :landmark(landmark) = thing else return chart.place(thing)
+  match @landmarks[Int(landmark)] {
+    :as_charted => chart.place(thing)
+    :moved_to(place) => place
+    :missing => none
+  }
 }
 
 pub data Guess { possibility: Possibility, chance: F64 }

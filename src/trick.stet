@@ -4,7 +4,6 @@ import ./grid { Direction, Stride }
 
 pub const budget = 3
 
-// A move this long can mimic the longest run on the wrong legs.
 pub const max_shift = 6
 pub type Shift = Int where 1 <= it <= max_shift
 
