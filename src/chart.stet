@@ -39,6 +39,14 @@ pub fn Thing.title(self) -> Text {
   }
 }
 
+pub fn Thing.symbol(self) -> Text {
+  match self {
+    :nest => "H"
+    :crumb(crumb) => "{Int(crumb) + 1}"
+    :landmark(landmark) => landmark.symbol
+  }
+}
+
 pub data Chart { crumbs: [Point; 3], landmarks: [Point; 4] }
 
 pub fn Chart.place(self, thing: Thing) -> Point {
