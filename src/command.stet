@@ -1,0 +1,58 @@
+// Reads what the player types.
+import ./chart { Landmark }
+import ./grid { Direction, Point, Run, Steps, Stride, nest }
+import ./trick { Shift, Trick }
+
+pub type AntCommand = run(Run) | trust(Landmark) | assume(Stride) | at(Point) | log
+pub type TricksterCommand = pass | play(Trick)
+
+// No game is long enough for the ant to get further from the nest than this.
+type Distance = Int where 0 <= it <= 999
+
+pub fn parse_ant(line: Str) -> AntCommand? {
+  match line.words().list() {
+    ["log"] => :log
+    ["trust", name] => :trust(try parse_landmark(name))
+    ["assume", name] => :assume(try Stride.from_name(name))
+    ["at", "0"] => :at(nest)
+    ["at", only] => :at(try parse_offset(only))
+    ["at", first, second] => :at((try parse_offset(first)).plus(try parse_offset(second)))
+    [direction, steps] => :run(try parse_run(direction, steps))
+    [joined] => {
+      split = try joined.bytes.find_where(byte => byte.is_digit())
+      :run(try parse_run(joined[..split], joined[split..]))
+    }
+    else => none
+  }
+}
+
+pub fn parse_trickster(line: Str) -> TricksterCommand? {
+  match line.words().list() {
+    ["pass"] | ["p"] => :pass
+    [name] => :play(:legs(try Stride.from_name(name)))
+    ["move", name, direction, cells] => {
+      shift = try Shift.of(try cells.to_int())
+      :play(:move(try parse_landmark(name), try parse_direction(direction), shift))
+    }
+    else => none
+  }
+}
+
+fn parse_run(direction: Str, steps: Str) -> Run? {
+  Run { direction: try parse_direction(direction), steps: try Steps.of(try steps.to_int()) }
+}
+
+fn parse_direction(word: Str) -> Direction? {
+  Direction.all.first_where(direction => word == direction.short or word == direction.name)
+}
+
+fn parse_landmark(word: Str) -> Landmark? {
+  Landmark.all.first_where(each => word == each.name or word == each.symbol.lower_ascii())
+}
+
+// Such as "12w".
+fn parse_offset(word: Str) -> Point? {
+  split = try word.bytes.find_where(byte => not byte.is_digit())
+  cells = try Distance.of(try word[..split].to_int())
+  nest.toward(try parse_direction(word[split..]), cells)
+}

@@ -1,0 +1,40 @@
+import ./samples { at }
+
+test "every run can be typed in three ways" (run: Run) {
+  expect parse_ant("{run.direction.short} {run.steps}") == :run(run)
+  expect parse_ant("{run.direction.short}{run.steps}") == :run(run)
+  expect parse_ant(" {run.direction.name}   {run.steps} ") == :run(run)
+}
+
+test "a place can be typed as it's printed" (east: i8, north: i8) {
+  expect parse_ant("at {at(east, north).label().lower_ascii()}") == :at(at(east, north))
+}
+
+test "the ant's other commands" {
+  expect parse_ant(each("trust rock", "trust r")) == :trust(:rock)
+  expect parse_ant("assume stilts") == :assume(:stilts)
+  expect parse_ant("log") == :log
+}
+
+test "the trickster's commands" {
+  expect parse_trickster(each("p", "pass")) == :pass
+  expect parse_trickster("stumps") == :play(:legs(:stumps))
+  expect parse_trickster(each("move twig nw 6", "move t northwest 6"))
+    == :play(:move(:twig, :northwest, 6))
+}
+
+test "numbers out of range are refused" {
+  expect parse_ant(each("n 0", "n 13", "n -1", "n 99999999999999999999", "at 1000e")) is none
+  expect parse_trickster(each("move rock n 0", "move rock n 7")) is none
+}
+
+test "nonsense is refused" {
+  line = each("", "n", "4", "up 4", "n 4 4", "é4", "at 4é", "at e", "trust nest", "move nest n 1")
+  expect parse_ant(line) is none and parse_trickster(line) is none
+}
+
+test "no text makes a parser panic" (text: Text) {
+  line = "{each("", "at ", "n", "move rock n ")}{text}"
+  _ = parse_ant(line)
+  _ = parse_trickster(line)
+}
