@@ -47,6 +47,8 @@ pub fn Thing.symbol(self) -> Text {
   }
 }
 
+pub const legend = "H nest   1-3 crumbs   Rock Cactus Bush Twig"
+
 pub data Chart { crumbs: [Point; 3], landmarks: [Point; 4] }
 
 pub fn Chart.place(self, thing: Thing) -> Point {

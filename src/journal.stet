@@ -1,12 +1,20 @@
 // All that the ant knows: its map, the runs that it has counted, and what it sensed after each.
 import ./chart { Chart, Crumb, Thing }
-import ./grid { Point, Run, reach }
+import ./grid { Point, Run, nest, reach }
 
 // The offset is from the ant, so a sighting doesn't say where either of them is.
 pub data Sighting { thing: Thing, offset: Point }
 
 pub fn Sighting.is_in_reach(self) -> Bool {
   -reach <= @offset.east <= reach and -reach <= @offset.north <= reach
+}
+
+pub fn Sighting.label(self) -> Text {
+  "{@thing.title()} ({if @offset == nest { "right here" } else { "{@offset.label()} away" }})"
+}
+
+pub fn describe(sightings: [Sighting]) -> Text {
+  if sightings.is_empty() { "only sand" } else { sightings.map(each => each.label()).join(", ") }
 }
 
 pub data Entry { run: Run, sightings: List<Sighting> }
@@ -25,6 +33,27 @@ pub fn Journal.runs_left(self) -> Int { @runs_allowed - @entries.size }
 
 pub fn Journal.crumbs_left(self) -> List<Crumb> {
   Crumb.all.filter(crumb => not @entries.any(entry => entry.reaches(:crumb(crumb))))
+}
+
+// The crumbs that are left to fetch, or else the nest.
+pub fn Journal.errands(self) -> List<Thing> {
+  crumbs = @crumbs_left()
+  if crumbs.is_empty() { [:nest] } else { crumbs.map(crumb => Thing.crumb(crumb)) }
+}
+
+// What the ant sensed after its last run.
+pub fn Journal.in_sight(self) -> [Sighting] {
+  last = @entries.last() else return []
+  last.sightings
+}
+
+// The sand warms by a degree with each run. This is about the most that a real desert ant can bear.
+pub const fatal_degrees = 55
+
+pub fn Journal.status(self) -> Text {
+  carried = Crumb.all.size - @crumbs_left().size
+  heat = "It's {fatal_degrees - @runs_left()} C, with {@runs_left().with_noun("run", "runs")} left."
+  "{heat} Crumbs gathered: {carried} of {Crumb.all.size}."
 }
 
 pub type Outcome = home | overheated

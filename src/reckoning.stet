@@ -1,0 +1,116 @@
+// Keeps the count for a player who is the ant, and shows them what they know. It's given the
+// journal and never the duel, so it has no secret to give away.
+import ./belief { Belief }
+import ./canvas { Canvas }
+import ./chart { Chart, Landmark }
+import ./grid { Point, Stride }
+import ./journal { Journal, Sighting }
+
+pub type Reckoning {
+  pub readonly belief: Belief,
+  pub readonly trail: List<Belief>,  // the belief at the start of each run
+}
+
+pub fn Reckoning.new() -> Reckoning { Reckoning { belief: Belief {}, trail: [] } }
+
+// Counts the journal's newest run.
+pub fn Reckoning.advance(edit self, journal: Journal) {
+  require journal.entries.size == @trail.size + 1
+
+  run = journal.entries[@trail.size].run
+  @trail.push(@belief)
+  @belief = @belief.after(run)
+  if certain_position(journal) is some(position) { @settle(position, journal) }
+}
+
+// Moves the count to `position`. If some stride would have ended the last run there, adopts it too.
+pub fn Reckoning.settle(edit self, position: Point, journal: Journal) {
+  fitting = Stride.all.first_where(stride => @recount(stride, journal) == position)
+  @belief = Belief { position, stride: fitting else @belief.stride }
+}
+
+// Counts with this stride from the start of the last run.
+pub fn Reckoning.assume(edit self, stride: Stride, journal: Journal) {
+  position = certain_position(journal) else @recount(stride, journal) else @belief.position
+  @belief = Belief { position, stride }
+}
+
+pub type NotInSight {}
+
+// Takes the landmark to be where the map shows it.
+pub fn Reckoning.trust(edit self, landmark: Landmark, journal: Journal) {
+  sighting = journal.in_sight().first_where(each => each.thing == :landmark(landmark))
+    else fail NotInSight {}
+  @settle(implied_position(sighting, journal.chart), journal)
+}
+
+// Where the last run would have ended with this stride.
+fn Reckoning.recount(self, stride: Stride, journal: Journal) -> Point? {
+  start = try @trail.last()
+  entry = try journal.entries.last()
+  start.position.after(entry.run, stride)
+}
+
+fn implied_position(sighting: Sighting, chart: Chart) -> Point {
+  chart.place(sighting.thing).minus(sighting.offset)
+}
+
+// The nest and the crumbs can't be moved, so they settle the matter.
+fn certain_position(journal: Journal) -> Point? {
+  sighting = try journal.in_sight().first_where(each => each.thing is not :landmark(_))
+  implied_position(sighting, journal.chart)
+}
+
+pub fn Reckoning.screen(self, journal: Journal) -> List<Text> {
+  var picture = Canvas()
+  picture.mark_things(journal.chart)
+  picture.mark(@belief.position, "@")
+
+  var lines = picture.lines()
+  lines.push("  @ you, you think   {chart.legend}")
+  lines.push("")
+  lines += @senses(journal)
+  lines.push(journal.status())
+  lines.push("You believe you're at {@belief.position.label()}, on {@belief.stride.legs}.")
+
+  bearings = journal.errands().map(thing => {
+    "{thing.title()} is {journal.chart.place(thing).minus(@belief.position).label()}"
+  })
+
+  lines.push("From there, {bearings.join(", ")}.")
+  lines
+}
+
+fn Reckoning.senses(self, journal: Journal) -> List<Text> {
+  if journal.entries.is_empty() { return [] }
+
+  var lines = journal.in_sight().map(sighting => @interpret(sighting, journal.chart))
+  if lines.is_empty() { lines.push("You sense nothing but sand.") }
+  for thing in chart.things {
+    is_seen = journal.in_sight().any(sighting => sighting.thing == thing)
+    if journal.chart.is_in_sight(thing, @belief.position) and not is_seen {
+      lines.push("By your count, {thing.title()} should be here. It isn't!")
+    }
+  }
+
+  if certain_position(journal) is none {
+    stops = Stride.all.filter_map(stride => {
+      "{(try @recount(stride, journal)).label()} on {stride.legs}"
+    })
+
+    lines.push("That run ends at {stops.join(", ")}.")
+  }
+
+  lines
+}
+
+fn Reckoning.interpret(self, sighting: Sighting, chart: Chart) -> Text {
+  implied = implied_position(sighting, chart)
+  if sighting.thing is not :landmark(_) {
+    "You smell {sighting.label()}, so you're certainly at {implied.label()}."
+  } else if implied == @belief.position {
+    "You see {sighting.label()}, as your count expects."
+  } else {
+    "You see {sighting.label()}! Unless it has moved, you're at {implied.label()}."
+  }
+}
