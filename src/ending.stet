@@ -88,7 +88,7 @@ fn log(stages: [Stage]) -> List<Text> {
       log_row(
         "{index + 1}",
         stage.turn.trick?.label() else "",
-        "{stage.turn.run.direction.short} {stage.turn.run.steps}",
+        stage.turn.run.label(),
         stage.believed.to.label(),
         stage.actual.to.label(),
         if error == 0 { "" } else { "{error}" },

@@ -30,6 +30,8 @@ pub type Steps = Int where 1 <= it <= max_steps
 // The ant's move: a straight dash, during which it senses nothing.
 pub data Run { direction: Direction, steps: Steps }
 
+pub fn Run.label(self) -> Text { "{@direction.short} {@steps}" }
+
 pub fn Point.plus(self, offset: Point) -> Point {
   Point { east: @east + offset.east, north: @north + offset.north }
 }

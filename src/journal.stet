@@ -35,6 +35,13 @@ pub fn Journal.crumbs_left(self) -> List<Crumb> {
   Crumb.all.filter(crumb => not @entries.any(entry => entry.reaches(:crumb(crumb))))
 }
 
+// The crumb that the last run won, if any.
+pub fn Journal.just_gathered(self) -> Crumb? {
+  Crumb.all.first_where(crumb => {
+    @entries.find_where(entry => entry.reaches(:crumb(crumb))) == @entries.size - 1
+  })
+}
+
 // The crumbs that are left to fetch, or else the nest.
 pub fn Journal.errands(self) -> List<Thing> {
   crumbs = @crumbs_left()

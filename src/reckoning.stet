@@ -2,7 +2,7 @@
 // journal and never the duel, so it has no secret to give away.
 import ./belief { Belief }
 import ./canvas { Canvas }
-import ./chart { Chart, Landmark }
+import ./chart { Chart, Landmark, Thing }
 import ./grid { Point, Stride }
 import ./journal { Journal, Sighting }
 
@@ -86,6 +86,10 @@ fn Reckoning.senses(self, journal: Journal) -> List<Text> {
 
   var lines = journal.in_sight().map(sighting => @interpret(sighting, journal.chart))
   if lines.is_empty() { lines.push("You sense nothing but sand.") }
+  if journal.just_gathered() is some(crumb) {
+    lines.push("You pick up {Thing.crumb(crumb).title()}!")
+  }
+
   for thing in chart.things {
     is_seen = journal.in_sight().any(sighting => sighting.thing == thing)
     if journal.chart.is_in_sight(thing, @belief.position) and not is_seen {

@@ -24,6 +24,7 @@ test "a crumb corrects the position and the stride" {
   (count, known) = after(turn(:east, 4, :legs(:stilts)))
   expect count.belief == Belief { position: at(12, 0), stride: :stilts }
   expect count.screen(known).has("You smell crumb 1 (right here), so you're certainly at 12E.")
+  expect count.screen(known).has("You pick up crumb 1!")
 }
 
 test "something that should be in sight is missed" {

@@ -1,0 +1,82 @@
+// The player is the ant, and the computer plays the tricks.
+import random
+import ./chart { Chart }
+import ./command
+import ./duel { Duel, Turn }
+import ./ending
+import ./grid { Run, max_steps }
+import ./journal { Journal }
+import ./reckoning { Reckoning }
+import ./route
+import ./session { Level, Reply, Session }
+import ./trickster
+
+pub type AsAnt { game: Duel, count: Reckoning, rng: random.Rng }
+
+pub fn AsAnt.new(seed: Int, level: Level) -> AsAnt {
+  var rng = random.new(seed)
+  desert = Chart.scatter(edit rng)
+  AsAnt { game: Duel(desert, route.par(desert) + level.spare_for_you), count: Reckoning(), rng }
+}
+
+const commands: List<Text> = [
+  "",
+  "You are the ant. Stop by landmarks to check your count. Only runs take time.",
+  "  ne 4            run 4 steps northeast (n ne e se s sw w nw)",
+  "  trust rock      correct your count by a landmark in sight",
+  "  assume stilts   count from your last run on as stilts, stumps or normal",
+  "  at 4e 2s        move your count to a place of your choosing",
+  "  log             list your runs and what you sensed",
+  "  map, help, quit",
+]
+
+pub AsAnt is Session {
+  fn help(self) -> List<Text> { session.rules + commands }
+  fn screen(self) -> List<Text> { @count.screen(@game.journal) }
+  fn prompt(self) -> Text { "Your run?" }
+  fn is_over(self) -> Bool { @game.journal.outcome() is not none }
+
+  fn respond(edit self, line: Str) -> Reply {
+    // Nothing but a run costs time or lets a trick be played.
+    claim if command.parse_ant(line) is not some(:run(_)) { identical(@game, old @game) }
+
+    order = command.parse_ant(line) else return :said([
+      "Give a direction and 1 to {max_steps} steps, as in \"ne 4\", or \"help\".",
+    ])
+    match order {
+      :run(run) => {
+        trick = trickster.choose(@game, run, edit @rng)
+        @game.play(Turn { trick, run }) catch refusal { return :said([refusal.message]) }
+        @count.advance(@game.journal)
+      }
+      :trust(landmark) => @count.trust(landmark, @game.journal) catch _ {
+        return :said(["You can't see the {landmark.name} from here."])
+      }
+      :assume(stride) => @count.assume(stride, @game.journal)
+      :at(position) => @count.settle(position, @game.journal)
+      :log => return :said(log(@game.journal))
+    }
+
+    :changed
+  }
+
+  fn ending(self) -> List<Text> {
+    var lines = ending.lines(@game, @count.trail)
+    lines.push(match @game.journal.outcome() {
+      some(:home) => "You tumble into the cool of the nest with every crumb. You win!"
+      some(:overheated) => "The sand is too hot to cross. The heat wins, and so does the trickster."
+      none => "You leave the game unfinished."
+    })
+
+    lines
+  }
+}
+
+fn log(known: Journal) -> List<Text> {
+  var lines: List<Text> = ["You set out from the nest."]
+  for index, entry in known.entries {
+    lines.push("{index + 1}. {entry.run.label()}: {journal.describe(entry.sightings)}")
+  }
+
+  lines
+}
