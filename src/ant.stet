@@ -1,4 +1,5 @@
 // The computer ant. It's given a journal and nothing else.
+import ./belief { Belief }
 import ./chart { Chart, Landmark, Thing }
 import ./grid { Direction, Point, Run, Stride, max_steps }
 import ./journal { Journal, Sighting }
@@ -7,6 +8,7 @@ import ./tracker { Guess, Possibility }
 
 pub data Plan {
   run: Run,
+  belief: Belief,  // its likeliest guess
   goal: Thing,
   checking: Landmark?,  // the landmark that it's going out of its way to see
 }
@@ -36,11 +38,13 @@ pub fn plan(journal: Journal) -> Plan uses nothing {
   run = cheapest(choices, cost_of_doubt)
 
   likeliest = guesses[0].possibility
-  stop = likeliest.position.after(run, likeliest.stride)
+  belief = Belief { position: likeliest.position, stride: likeliest.stride }
+  stop = belief.after(run).position
   landmark = Landmark.all.first_where(each => journal.chart.is_in_sight(:landmark(each), stop))
   Plan {
     run,
-    goal: route.best_goal(goals[Int(likeliest.stride)], stop, likeliest.stride).thing,
+    belief,
+    goal: route.best_goal(goals[Int(belief.stride)], stop, belief.stride).thing,
     checking: if run == boldest { none } else { landmark },
   }
 }

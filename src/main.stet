@@ -2,15 +2,19 @@
 import cli
 import io
 import ./as_ant { AsAnt }
+import ./as_trickster { AsTrickster }
 import ./session { Level, Session }
+
+type Role = ant | trickster
 
 // The Ant on Stilts: a navigation duel between a desert ant and a trickster.
 data Options {
+  role: Role?,           // your side, which is asked for if it's left out
   level: Level = :fair,  // how hard the game is for you
   seed: Int?,            // play the same desert again
 }
 
-Options is cli.Cli { level as "--level" }
+Options is cli.Cli { role as "--role", level as "--level" }
 
 // A fresh seed is short enough to type in again.
 const fresh_seeds = 1_000_000
@@ -25,6 +29,16 @@ fn ask(question: Str, edit input: io.Reader) -> Text? {
   line = try input.read_line()
   answer = line.utf8_lossy().trim().lower_ascii()
   if answer is "quit" | "q" { none } else { answer }
+}
+
+fn ask_role(edit input: io.Reader) -> Role? {
+  loop {
+    match try ask("Will you be the ant (a) or the trickster (t)?", edit input) {
+      "a" | "ant" => return :ant
+      "t" | "trickster" => return :trickster
+      else => {}
+    }
+  }
 }
 
 fn play<S: Session>(take game: S, edit input: io.Reader) {
@@ -55,7 +69,11 @@ fn run(options: Options) {
   print(["THE ANT ON STILTS (seed {seed}, level {options.level.name})", ""])
 
   var input = io.stdin()
-  play(AsAnt(seed, options.level), edit input)
+  role = options.role else ask_role(edit input) else return
+  match role {
+    :ant => play(AsAnt(seed, options.level), edit input)
+    :trickster => play(AsTrickster(seed, options.level), edit input)
+  }
 }
 
 fn main() -> u8 {

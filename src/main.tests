@@ -5,18 +5,27 @@ fn with_tool(scene: fn()) { scenarios.run(main, autostart: false, scene) }
 
 test "quitting, or the end of the input, reveals the paths so far" with scenarios {
   with_tool(() => {
-    ended = run_command("--seed 5", input: "e 4\nse 1\n")
+    ended = run_command("--role ant --seed 5", input: "e 4\nse 1\n")
     expect ended.exit_code == 0
     expect ended.stdout.contains("  2  stumps              se 1   10E 2S     9E 1S      1\n")
-    expect run_command("--seed 5", input: " E 4\r\nSE1\nquit\nn 1\n") == ended
+    expect run_command("--role ant --seed 5", input: " E 4\r\nSE1\nquit\nn 1\n") == ended
   })
 }
 
 test "help and mistakes take no time" with scenarios {
   with_tool(() => {
-    output = run_command("--seed 5", input: "help\n\nn 13\ntrust rock\nmap\n").stdout
+    output = run_command("--role ant --seed 5", input: "help\n\nn 13\ntrust rock\nmap\n").stdout
     expect output.count("It's 40 C, with 15 runs left.") == 2
     expect output.contains("You can't see the rock from here.")
+  })
+}
+
+test "the role is asked for until it's given" with scenarios {
+  with_tool(() => {
+    output = run_command("", input: "beetle\nt\n").stdout
+    expect output.count("Will you be") == 2 and output.contains("You are the trickster.")
+    expect run_command("", input: "ant\n").stdout.contains("You are the ant.")
+    expect run_command("", input: "").exit_code == 0
   })
 }
 

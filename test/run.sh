@@ -9,12 +9,19 @@ expect_text() {
 # The most work for the computer: a long game in which the ant senses nothing, so that its possible
 # positions only multiply.
 for _ in 1 2 3 4 5 6; do printf 'n 12\ne 11\nne 7\nnw 5\n'; done > blind
-"$PROGRAM" --seed 3 --level easy < blind > out
+"$PROGRAM" --role ant --seed 3 --level easy < blind > out
 expect_text 'The heat wins'
 
 # A seed repeats a game.
-"$PROGRAM" --seed 3 --level easy < blind > again
+"$PROGRAM" --role ant --seed 3 --level easy < blind > again
 cmp out again
 
-printf '\377\376 4\n' | "$PROGRAM" > out
+printf '\377\376 4\n' | "$PROGRAM" --role ant > out
 expect_text 'Give a direction'
+
+# Even with the least time, the computer ant gets home if it's left alone.
+for _ in $(seq 20); do echo pass; done > passes
+for seed in $(seq 200); do
+  "$PROGRAM" --role trickster --seed "$seed" --level easy < passes > out
+  expect_text 'The ant wins.'
+done

@@ -1,0 +1,160 @@
+// The player plays the tricks, and the computer is the ant.
+import random
+import ./ant { Plan }
+import ./belief { Belief }
+import ./canvas { Canvas }
+import ./chart { Chart, Thing }
+import ./command
+import ./duel { Duel, Turn }
+import ./ending
+import ./grid { Point, Run, Stride }
+import ./journal
+import ./route
+import ./session { Level, Reply, Session }
+import ./tracker
+import ./trick { Trick, max_shift }
+
+pub type AsTrickster {
+  game: Duel,
+  trail: List<Belief>,  // the ant's best guess at the start of each run
+}
+
+pub fn AsTrickster.new(seed: Int, level: Level) -> AsTrickster {
+  var rng = random.new(seed)
+  desert = Chart.scatter(edit rng)
+  AsTrickster { game: Duel(desert, route.par(desert) + level.spare_for_computer), trail: [] }
+}
+
+fn AsTrickster.take_turn(edit self, trick: Trick?) {
+  // The ant's run depends on its journal alone: not on the truth, and not on this trick.
+  claim if succeeds {
+    @game.turns == old @game.turns + [Turn { trick, run: ant.plan(old @game.journal).run }]
+  }
+
+  claim if fails { identical(self, old self) }
+
+  plan = ant.plan(@game.journal)
+  @game.play(Turn { trick, run: plan.run })
+  @trail.push(plan.belief)
+}
+
+const commands: List<Text> = [
+  "",
+  "You are the trickster. A trick hurts most when the ant blames the wrong thing.",
+  "  pass, or p                let the ant run",
+  "  stilts, stumps, normal    change its legs before it runs",
+  "  move rock ne 3            move a landmark 3 cells (n ne e se s sw w nw)",
+  "  map, help, quit",
+]
+
+const hint =
+  "Type pass, stilts, stumps, normal, or a move of 1 to {max_shift} like \"move rock ne 3\"."
+
+pub AsTrickster is Session {
+  fn help(self) -> List<Text> { session.rules + commands }
+  fn is_over(self) -> Bool { @game.journal.outcome() is not none }
+
+  fn prompt(self) -> Text {
+    if @game.tricks_left == 0 { return "Your tricks are spent. Press Enter to watch it run." }
+    "You have {@game.tricks_left.with_noun("trick", "tricks")}. Play one, or pass?"
+  }
+
+  fn screen(self) -> List<Text> {
+    plan = ant.plan(@game.journal)
+    places = tracker.positions(tracker.track(@game.journal))
+    var lines = map(@game, plan, places)
+    lines.push("")
+    lines += report(@game, plan, places)
+    lines += Stride.all.filter_map(stride => preview(@game, plan.run, stride))
+    lines
+  }
+
+  fn respond(edit self, line: Str) -> Reply {
+    // Whatever is typed, any run that follows is the one that the ant chose from its journal.
+    claim if result is :changed {
+      @game.turns.size == old @game.turns.size + 1
+        and @game.turns[@game.turns.size - 1].run == ant.plan(old @game.journal).run
+    } else {
+      identical(self, old self)
+    }
+
+    trick: Trick? = match command.parse_trickster(line) {
+      some(:play(chosen)) => chosen
+      some(:pass) => none
+      none if line.is_empty() and @game.tricks_left == 0 => none
+      none => return :said([hint])
+    }
+
+    @take_turn(trick) catch refusal { return :said([refusal.message]) }
+    :changed
+  }
+
+  fn ending(self) -> List<Text> {
+    var lines = ending.lines(@game, @trail)
+    lines.push(match @game.journal.outcome() {
+      some(:home) => "The ant slips into its nest with every crumb. The ant wins."
+      some(:overheated) => "The sand is too hot to cross, and the ant is still out. You win!"
+      none => "You leave the game unfinished."
+    })
+
+    lines
+  }
+}
+
+// Only the ant's likeliest positions are shown.
+const places_shown = 3
+
+fn map(game: Duel, plan: Plan, places: [(Point, F64)]) -> List<Text> {
+  var picture = Canvas()
+  for (place, _) in places.first_items(places_shown) { picture.mark(place, "?") }
+  picture.mark(plan.belief.position, "o")
+  picture.mark(game.position.after(plan.run, game.stride), "*")
+  ending.mark_truth(edit picture, game)
+
+  var lines = picture.lines()
+  lines.push("  @ the ant   o its best guess   ? other guesses   * its next stop")
+  lines.push("  {chart.legend}, in lower case where one used to be")
+  lines
+}
+
+fn report(game: Duel, plan: Plan, places: [(Point, F64)]) -> List<Text> {
+  var lines = List<Text>()
+  if game.journal.just_gathered() is some(crumb) {
+    lines.push("The ant picks up {Thing.crumb(crumb).title()}!")
+  } else if not game.turns.is_empty() {
+    lines.push("The ant senses {journal.describe(game.journal.in_sight())}.")
+  }
+
+  lines.push(game.journal.status())
+  lines.push("In truth:    at {game.position.label()}, on {game.stride.legs}")
+  lines.push("It believes: at {plan.belief.position.label()}, on {plan.belief.stride.legs}")
+  if places.size > 1 { lines.push("Its odds:    {odds(places)}") }
+
+  purpose = if plan.checking is some(landmark) {
+    "a detour to check its bearings at the {landmark.name}"
+  } else {
+    "on its way to {plan.goal.title()}"
+  }
+
+  lines.push("It's about to run {plan.run.label()}, {purpose}.")
+  lines
+}
+
+fn odds(places: [(Point, F64)]) -> Text {
+  var parts = places.first_items(places_shown).map(((place, chance)) => {
+    percent = if chance < 0.01 { "<1" } else { (100.0 * chance).floor().to_fixed(0) }
+    "{place.label()} {percent}%"
+  })
+
+  if places.size > places_shown { parts.push("and {places.size - places_shown} more") }
+  parts.join(", ")
+}
+
+// What this run comes to on these legs, or none if the player can't choose them.
+fn preview(game: Duel, run: Run, stride: Stride) -> Text? {
+  trick: Trick? = if stride == game.stride { none } else { :legs(stride) }
+  next = try game.after(Turn { trick, run })
+  word = if trick is none { "pass" } else { stride.name }
+  senses = journal.describe(next.journal.in_sight())
+  "  {word.pad_end(8)}stops at {next.position.label()}, and senses {senses}"
+}

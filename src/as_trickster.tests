@@ -1,0 +1,53 @@
+import ./samples { played, turn }
+import ./trickster
+
+fn resumed_after(first: Turn) -> AsTrickster {
+  AsTrickster { game: played([first]), trail: [Belief {}] }
+}
+
+test "ants that have sensed the same make the same run, wherever they really are" {
+  var on_stilts = resumed_after(turn(:west, 3, :legs(:stilts)))
+  var misled = resumed_after(turn(:west, 3, :move(:cactus, :east, 3)))
+  expect on_stilts.respond("pass") == :changed
+  expect misled.respond(each("pass", "stumps", "move rock n 6")) == :changed
+  expect on_stilts.game.turns[1].run == misled.game.turns[1].run
+}
+
+test "refusals are explained, and Enter only passes once the tricks are spent" {
+  var side = AsTrickster(1, :fair)
+  expect side.respond("") == :said([hint])
+  expect side.respond("normal") == :said(["The ant is on those already."])
+  for line in ["stilts", "move rock n 2", "stumps"] { expect side.respond(line) == :changed }
+  expect side.respond("normal") == :said(["You have no tricks left."])
+  expect side.respond("") == :changed
+}
+
+test "each preview comes true" {
+  var side = AsTrickster(each(0..3), :fair)
+  word = each("pass", "stilts", "stumps")
+  screen = side.screen().join("\n")
+  expect side.respond(word) == :changed
+  expect screen.contains("{word.pad_end(8)}stops at {side.game.position.label()},")
+}
+
+test "well-chosen tricks win" {
+  var side = AsTrickster(1, :fair), rng = random.new(0)
+  while not side.is_over() {
+    side.take_turn(trickster.choose(side.game, ant.plan(side.game.journal).run, edit rng))
+  }
+
+  expect side.ending().join("\n").ends_with("You win!")
+}
+
+test "any game can be shown, and its ending lists each trick" (seed: u8, tricks: List<Trick?>) {
+  var side = AsTrickster(seed, :easy), labels = List<Text>()
+  for trick in tricks {
+    if side.is_over() { break }
+    expect not side.screen().is_empty()
+    side.take_turn(trick) catch _ { continue }
+    if trick is some(accepted) { labels.push("{side.game.turns.size}  {accepted.label()}") }
+  }
+
+  reveal_text = side.ending().join("\n")
+  expect labels.all(label => reveal_text.contains(label))
+}
