@@ -37,8 +37,7 @@ pub fn plan(journal: Journal) -> Plan uses nothing {
   boldest = cheapest(choices, 0.0)
   run = cheapest(choices, cost_of_doubt)
 
-  likeliest = guesses[0].possibility
-  belief = Belief { position: likeliest.position, stride: likeliest.stride }
+  belief = best_guess(guesses)
   stop = belief.after(run).position
   landmark = Landmark.all.first_where(each => journal.chart.is_in_sight(:landmark(each), stop))
   Plan {
@@ -47,6 +46,14 @@ pub fn plan(journal: Journal) -> Plan uses nothing {
     goal: route.best_goal(goals[Int(belief.stride)], stop, belief.stride).thing,
     checking: if run == boldest { none } else { landmark },
   }
+}
+
+// The likeliest position, with the stride of the likeliest way to have got there.
+fn best_guess(guesses: [Guess]) -> Belief {
+  (position, _) = tracker.positions(guesses)[0]
+  guess = guesses.first_where(each => each.possibility.position == position)
+    else panic("each position comes from a guess")
+  Belief { position, stride: guess.possibility.stride }
 }
 
 data Choice {

@@ -46,11 +46,10 @@ const odds_of_new_legs = 0.2
 const odds_of_a_move = 0.06
 const odds_of_one_destination = 0.15
 
-// Everything that fits the journal, likeliest first. It errs on the wide side, since it counts the
-// tricks without checking that each could have had a turn of its own.
+// Everything that fits the journal, likeliest first.
 pub fn track(journal: Journal) -> List<Guess> {
   var guesses: List<Guess> = [Guess { possibility: Possibility {}, chance: 1.0 }]
-  for entry in journal.entries { guesses = follow(guesses, journal.chart, entry) }
+  for index, entry in journal.entries { guesses = follow(guesses, journal.chart, entry, index + 1) }
   guesses
 }
 
@@ -86,11 +85,12 @@ pub fn Guess.after(self, run: Run) -> Guess {
   Guess { ..self, possibility: Possibility { ..@possibility, position } }
 }
 
-fn follow(guesses: [Guess], chart: Chart, entry: Entry) -> List<Guess> {
+fn follow(guesses: [Guess], chart: Chart, entry: Entry, turns: Int) -> List<Guess> {
   var chances = Map<Possibility, F64>()
   for before in guesses.flat_map(guess => guess.with_any_legs()) {
     var guess = before.after(entry.run)
     guess.explain(chart, entry) catch RuledOut(_) { continue }
+    if budget - guess.possibility.tricks_left > turns { continue }  // A turn has only one trick.
     chances.get_or_insert(guess.possibility, 0.0) += guess.chance
   }
 

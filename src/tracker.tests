@@ -19,6 +19,11 @@ test "a moved landmark fools the tracker, which keeps the truth in reserve" {
   expect places(game).has(at(-6, 0))
 }
 
+test "one turn can't have held two tricks" {
+  // On stilts it would be by the cactus, which would have to have been moved as well.
+  expect places(played([turn(:west, 2)])) == [at(-4, 0)]
+}
+
 test "once three tricks are certain, the count can be trusted" {
   game = played([
     turn(:east, 4, :legs(:stilts)),
