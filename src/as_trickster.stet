@@ -113,7 +113,7 @@ fn map(game: Duel, plan: Plan, places: [(Point, F64)]) -> List<Text> {
 
   var lines = picture.lines()
   lines.push("  @ the ant   o its best guess   ? other guesses   * its next stop")
-  lines.push("  {chart.legend}, in lower case where one used to be")
+  lines.push("  {chart.legend} (lower case: its old place)")
   lines
 }
 

@@ -14,7 +14,8 @@ pub fn lines(game: Duel, beliefs: [Belief]) -> List<Text> {
   stages = retrace(game, beliefs)
   var out: List<Text> = [""]
   out += overlay(game, stages)
-  out.push("  \\|/- actual path   + a stop   ooo believed path, where it differs   @ the ant")
+  out.push("  \\|/- actual path   + its stops   @ the ant")
+  out.push("  oooo believed path, where it differs   O its stops")
   out.push("  A small letter is where a moved landmark used to be.")
   out.push("")
   out += log(stages)
@@ -59,6 +60,8 @@ fn overlay(game: Duel, stages: [Stage]) -> List<Text> {
     draw(edit picture, stage.actual, stage.turn.run.direction, stroke(stage.turn.run.direction))
   }
 
+  // An overshoot runs right over the believed path, so the believed stops go on top.
+  for stage in stages { picture.mark(stage.believed.to, "O") }
   for stage in stages { picture.mark(stage.actual.to, "+") }
   mark_truth(edit picture, game)
   picture.lines()

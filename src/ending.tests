@@ -14,7 +14,7 @@ test "the paths part where the stilts go on, and every trick is listed" {
       7N                           \\
       6N .   .   .   .   .   .   .   \\   .   .   .   .   .   .   .   .
       5N                               \\
-      4N .   .   .   .   o o o o o o o o \\   .   .   B   .   .   .   .
+      4N .   .   .   .   O o o o o o o o O   .   .   B   .   .   .   .
       3N                                   \\
       2N .   .   .   .   .   .   .   .   .   \\   .   .   .   .   .   .
       1N                                       \\
@@ -28,7 +28,8 @@ test "the paths part where the stilts go on, and every trick is listed" {
       7S
       8S .   .   .   .   .   T   .   .   .   .   .   .   .   .   .   .
         16W     12W      8W      4W      0       4E      8E     12E
-      \\|/- actual path   + a stop   ooo believed path, where it differs   @ the ant
+      \\|/- actual path   + its stops   @ the ant
+      oooo believed path, where it differs   O its stops
       A small letter is where a moved landmark used to be.
 
          Trick               Run    Believed   Actual     Off by
