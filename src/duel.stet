@@ -102,6 +102,14 @@ pub fn Duel.play(edit self, turn: Turn) {
   claim succeeds == ((old self).refusal(turn.trick) is none)
   claim if fails { identical(self, old self) }
 
+  // The trickster never pays for a pass, and never gets a trick for nothing.
+  claim if turn.trick is none or old @tricks_left == 0 {
+    @tricks_left == old @tricks_left and @stride == old @stride and @desert == old @desert
+  }
+
+  // Until the game ends, the ant can always run.
+  claim if turn.trick is none and (old @journal).outcome() is none { succeeds }
+
   // The turn is recorded as it's played, and earlier ones aren't rewritten.
   claim if succeeds { @turns == old @turns + [turn] }
 
@@ -144,6 +152,13 @@ pub fn sense(desert: Chart, position: Point) -> List<Sighting> {
     position.plus(sighting.offset) == desert.place(sighting.thing)
       and sighting.offset.east.abs() <= sighting.thing.sight()
       and sighting.offset.north.abs() <= sighting.thing.sight()
+  }
+
+  // Nothing in range is hidden from it.
+  claim every thing in things {
+    if position.distance(desert.place(thing)) <= thing.sight() {
+      result.any(sighting => sighting.thing == thing)
+    }
   }
 
   things

@@ -1,3 +1,4 @@
+import ./ant
 import ./samples { at, played, sample_chart, tour, turn }
 
 test "a stride stays in force until the next one" {
@@ -71,5 +72,22 @@ test "matches an ant that takes one step at a time" (turns: List<Turn>) {
     for _ in 0..next.run.steps { position = position.toward(next.run.direction, cells) }
     expect game.position == position
     expect game.tricks_left == 3 - tricks
+  }
+}
+
+// The game is judged from the ant's journal. This judges it from the true positions.
+test "the winner follows from where the ant really stopped" (tricks: List<Trick?>, is_hot: Bool) {
+  runs = if is_hot { 6 } else { 12 }
+  var game = played([], runs), stops = List<Point>()
+  while game.journal.outcome() is none {
+    run = ant.plan(game.journal).run
+    trick = if stops.size < tricks.size { tricks[stops.size] } else { none }
+    game.play(Turn { trick, run }) catch _ { game.play(Turn { trick: none, run }) }
+    stops.push(game.position)
+
+    has_food = sample_chart.crumbs.all(crumb => stops.any(stop => stop.distance(crumb) <= 1))
+    is_home = has_food and game.position.distance(nest) <= 1
+    expect (game.journal.outcome() == :home) == is_home
+    expect (game.journal.outcome() == :overheated) == (not is_home and stops.size == runs)
   }
 }
