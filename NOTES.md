@@ -12,3 +12,13 @@
 5. The computer never rules out the place where the ant really is.
 6. The ant wins just when it gets home with all the food before the heat wins, and an ant that's left alone always can.
 7. A move that's refused or mistyped costs me nothing.
+
+## Other rules
+- The heat allows the runs of the shortest trip on normal legs, as estimated from the map, plus some spare. On easy, fair and hard, a human ant has 11, 8 and 6 spare runs, and the computer ant has 3, 4 and 6.
+- Getting home on the very last run wins. Visiting the nest without all the crumbs doesn't end the game or cool the ant.
+- The desert has no edge, and nothing blocks a run or a moved landmark. The map zooms out when it has to.
+- A crumb's spot can still be smelled after the crumb is taken.
+- Smelling the nest or a crumb corrects a human ant's count by itself. A landmark only does so after `trust`. If the corrected place fits the last run at another stride, the count adopts that stride.
+- Giving the ant its normal legs back costs a trick. Giving it the legs that it already has is refused.
+- An empty line only passes once the trickster has no tricks left.
+- `quit`, or the end of the input, reveals the game so far and exits with 0.
