@@ -26,9 +26,9 @@ This is the ending after `e 4`, `se 1`, `w 12` and `quit`, with `--role ant --se
 
 - The ant's true position is exactly the sum of its runs, each at the stride that was in force. The tables of directions and stride lengths are only tested.
 - Every trick is recorded when it's played, and the tricks recorded and the tricks left add up to the budget. Only a recorded trick changes the stride or moves a landmark, and crumbs never move.
-- A turn adds nothing to the ant's journal but its run and the things in range of where it stopped: all of them, at their true offsets from it.
+- A turn adds nothing to the ant's journal but its run and the things in range of where it stopped: all of them, at their true offsets from it. The list of things and their ranges are only tested.
 - Each run of the computer ant is worked out from that journal alone, which also has the starting map and the time limit.
-- A refused trick or a line that isn't understood leaves the game as it was, and a run with no trick is never refused before the game ends.
+- A trick or a line that's refused leaves the game as it was, and a run with no trick is never refused before the game ends.
 
 The claims are in src/duel.stet, src/as_trickster.stet and src/as_ant.stet.
 
