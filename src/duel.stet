@@ -30,6 +30,15 @@ pub type Duel {
     @desert.landmarks[Int(landmark)].north
       == @journal.chart.landmarks[Int(landmark)].north + moved_north(@turns, landmark)
   }
+  // A landmark moves only once, and is then no longer where the map shows it.
+  claim every landmark: Landmark {
+    times_moved(@turns, landmark)
+      == if @desert.landmarks[Int(landmark)] == @journal.chart.landmarks[Int(landmark)] {
+        0
+      } else {
+        1
+      }
+  }
   // The ant knows every step that it has taken, and takes none after the heat has won.
   claim @journal.entries.size == @turns.size <= @journal.runs_allowed
   claim every index, turn in @turns { @journal.entries[index].run == turn.run }
@@ -63,6 +72,19 @@ spec fn moved_north(turns: [Turn], landmark: Landmark) -> Int {
     some(:move(moved, direction, cells)) if moved == landmark => direction.northward * cells
     else => 0
   })
+}
+
+spec fn times_moved(turns: [Turn], landmark: Landmark) -> Int {
+  turns.count(turn => turn.trick is some(:move(moved, _, _)) and moved == landmark)
+}
+
+// Whether the rules let this trick follow these turns. A pass always may.
+pub spec fn is_allowed(turns: [Turn], trick: Trick?) -> Bool {
+  chosen = trick else return true
+  turns.count(turn => turn.trick is not none) < 3 and match chosen {
+    :legs(stride) => stride != stride_after(turns)
+    :move(landmark, _, _) => times_moved(turns, landmark) == 0
+  }
 }
 
 pub fn Duel.new(chart: Chart, runs_allowed: Size) -> Duel {
@@ -109,6 +131,9 @@ pub fn Duel.play(edit self, turn: Turn) {
 
   // Until the game ends, the ant can always run.
   claim if turn.trick is none and (old @journal).outcome() is none { succeeds }
+
+  // Until then, a trick is accepted just when the rules allow it.
+  claim succeeds == ((old @journal).outcome() is none and is_allowed(old @turns, turn.trick))
 
   // The turn is recorded as it's played, and earlier ones aren't rewritten.
   claim if succeeds { @turns == old @turns + [turn] }
