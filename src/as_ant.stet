@@ -34,7 +34,13 @@ pub AsAnt is Session {
   fn help(self) -> List<Text> { session.rules + commands }
   fn screen(self) -> List<Text> { @count.screen(@game.journal) }
   fn prompt(self) -> Text { "Your run?" }
-  fn is_over(self) -> Bool { @game.journal.outcome() is not none }
+
+  fn is_over(self) -> Bool {
+    claim result == (@game.true_outcome() is not none)
+
+    proof duel.right_side_wins(@game)
+    @game.journal.outcome() is not none
+  }
 
   fn respond(edit self, line: Str) -> Reply {
     // Nothing but a run costs time or lets a trick be played.
@@ -61,6 +67,11 @@ pub AsAnt is Session {
   }
 
   fn ending(self) -> List<Text> {
+    // The player is told that they've won just when they really have.
+    claim result.last() is some(verdict)
+      and verdict.ends_with("You win!") == (@game.true_outcome() == :home)
+
+    proof duel.right_side_wins(@game)
     var lines = ending.lines(@game, @count.trail)
     lines.push(match @game.journal.outcome() {
       some(:home) => "You tumble into the cool of the nest with every crumb. You win!"

@@ -52,7 +52,13 @@ const hint =
 
 pub AsTrickster is Session {
   fn help(self) -> List<Text> { session.rules + commands }
-  fn is_over(self) -> Bool { @game.journal.outcome() is not none }
+
+  fn is_over(self) -> Bool {
+    claim result == (@game.true_outcome() is not none)
+
+    proof duel.right_side_wins(@game)
+    @game.journal.outcome() is not none
+  }
 
   fn prompt(self) -> Text {
     if @game.tricks_left == 0 { return "Your tricks are spent. Press Enter to watch it run." }
@@ -90,6 +96,11 @@ pub AsTrickster is Session {
   }
 
   fn ending(self) -> List<Text> {
+    // The player is told that they've won just when they really have.
+    claim result.last() is some(verdict)
+      and verdict.ends_with("You win!") == (@game.true_outcome() == :overheated)
+
+    proof duel.right_side_wins(@game)
     var lines = ending.lines(@game, @trail)
     lines.push(match @game.journal.outcome() {
       some(:home) => "The ant slips into its nest with every crumb. The ant wins."

@@ -1,7 +1,7 @@
 // The truth of a game, which only `Duel.play` changes.
-import ./chart { Chart, Landmark, Thing, things }
+import ./chart { Chart, Crumb, Landmark, Thing, things }
 import ./grid { Point, Run, Stride, nest }
-import ./journal { Entry, Journal, Sighting }
+import ./journal { Entry, Journal, Outcome, Sighting }
 import ./trick { Trick, budget }
 
 // The trick takes effect just before the run.
@@ -42,6 +42,12 @@ pub type Duel {
   // The ant knows every step that it has taken, and takes none after the heat has won.
   claim @journal.entries.size == @turns.size <= @journal.runs_allowed
   claim every index, turn in @turns { @journal.entries[index].run == turn.run }
+  // Its journal has it reach a crumb, or the nest, just when it really did.
+  claim every crumb: Crumb {
+    @journal.entries.any(entry => entry.reaches(:crumb(crumb)))
+      == has_visited(@turns, @desert.crumbs[Int(crumb)])
+  }
+  claim if @journal.entries.last() is some(last) { last.reaches(:nest) == ends_by(@turns, nest) }
 
 spec fn stride_after(turns: [Turn]) -> Stride {
   last = turns.last() else return :normal
@@ -86,6 +92,26 @@ pub spec fn is_allowed(turns: [Turn], trick: Trick?) -> Bool {
     :move(landmark, _, _) => times_moved(turns, landmark) == 0
   }
 }
+
+// Whether these turns leave the ant within a cell of this place.
+spec fn ends_by(turns: [Turn], place: Point) -> Bool {
+  (walked_east(turns) - place.east).abs() <= 1 and (walked_north(turns) - place.north).abs() <= 1
+}
+
+spec fn has_visited(turns: [Turn], place: Point) -> Bool {
+  turns.size > 0 and (ends_by(turns, place) or has_visited(turns[..turns.size - 1], place))
+}
+
+// The game is judged from the ant's journal. This judges it from the steps that were really taken.
+pub spec fn Duel.true_outcome(self) -> Outcome? {
+  has_food = every crumb: Crumb { has_visited(@turns, @desert.crumbs[Int(crumb)]) }
+  if has_food and ends_by(@turns, nest) { return :home }
+  if @turns.size == @journal.runs_allowed { :overheated } else { none }
+}
+
+// The ant wins just when it's really home with all the food. Otherwise the heat wins, on the last
+// run and no sooner.
+pub proof fn right_side_wins(game: Duel) { claim game.journal.outcome() == game.true_outcome() }
 
 pub fn Duel.new(chart: Chart, runs_allowed: Size) -> Duel {
   Duel {
