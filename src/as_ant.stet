@@ -46,6 +46,18 @@ pub AsAnt is Session {
     // Nothing but a run costs time or lets a trick be played.
     claim if command.parse_ant(line) is not some(:run(_)) { identical(@game, old @game) }
 
+    // Until the game ends, the run that's typed is the one run that's added to the record.
+    claim if command.parse_ant(line) is some(:run(run)) and not (old self).is_over() {
+      result is :changed
+        and @game.turns.last() is some(turn)
+        and turn.run == run
+        and @game.turns == old @game.turns + [turn]
+    }
+
+    // A mistyped line is refused. No refusal touches the game, the count or the trickster's luck.
+    claim if command.parse_ant(line) is none { result is :said(_) }
+    claim if result is :said(_) { identical(self, old self) }
+
     order = command.parse_ant(line) else return :said([
       "Give a direction and 1 to {max_steps} steps, as in \"ne 4\", or \"help\".",
     ])

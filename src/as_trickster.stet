@@ -84,6 +84,29 @@ pub AsTrickster is Session {
       identical(self, old self)
     }
 
+    spec order = command.parse_trickster(line)
+    spec was_on = not (old self).is_over()
+    spec run = ant.plan(old @game.journal).run
+
+    // The trick that's typed is the one that's recorded, and it's only refused if the rules say so.
+    claim if order is some(:play(trick)) {
+      if was_on and duel.is_allowed(old @game.turns, trick) {
+        @game.turns == old @game.turns + [Turn { trick, run }]
+      } else {
+        result is :said(_)
+      }
+    }
+
+    // A pass records no trick, and any other line is refused.
+    spec is_pass = order == :pass or (line.is_empty() and old @game.tricks_left == 0)
+    claim if order is not some(:play(_)) {
+      if was_on and is_pass {
+        @game.turns == old @game.turns + [Turn { trick: none, run }]
+      } else {
+        result is :said(_)
+      }
+    }
+
     trick: Trick? = match command.parse_trickster(line) {
       some(:play(chosen)) => chosen
       some(:pass) => none

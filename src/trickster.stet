@@ -9,6 +9,9 @@ import ./route
 import ./trick { Trick, max_shift }
 
 pub fn choose(game: Duel, run: Run, edit rng: random.Rng) -> Trick? {
+  // A refused trick would cost a human ant its run, and the reason would give a secret away.
+  claim result is none or game.refusal(result) is none
+
   if game.tricks_left == 0 { return none }
 
   undisturbed = game.after(Turn { trick: none, run }) else return none
@@ -35,6 +38,8 @@ fn delay_wanted(turns_to_come: Int, tricks_left: Int, edit rng: random.Rng) -> I
 // The legal tricks in a random order, each with the game after it. Of the moves that look alike to
 // the ant only one is kept, and none that it wouldn't notice, since those can wait.
 fn candidates(game: Duel, run: Run, edit rng: random.Rng) -> List<(Trick, Duel)> {
+  claim every candidate in result { game.refusal(candidate.0) is none }
+
   var tricks = every_trick()
   rng.shuffle(edit tricks)
 
