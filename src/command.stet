@@ -56,3 +56,17 @@ fn parse_offset(word: Str) -> Point? {
   cells = try Distance.of(try word[..split].to_int())
   nest.toward(try parse_direction(word[split..]), cells)
 }
+
+// Each run, each trick and a pass, typed as the help shows them, are read as just that.
+pub proof fn reads_each_run(run: Run) {
+  claim parse_ant("{run.direction.short} {run.steps}") == :run(run)
+}
+
+pub proof fn reads_each_trick(trick: Trick) {
+  claim parse_trickster(match trick {
+    :legs(stride) => stride.name
+    :move(landmark, direction, cells) => "move {landmark.name} {direction.short} {cells}"
+  }) == :play(trick)
+}
+
+claim parse_trickster("pass") == :pass and parse_trickster("p") == :pass
