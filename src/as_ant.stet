@@ -103,3 +103,29 @@ fn log(known: Journal) -> List<Text> {
 
   lines
 }
+
+// Two games that the player has no right to tell apart. The tricks, the budget that's left, the
+// true position and stride, the landmarks and the trickster's luck may all differ.
+fn are_alike(one: AsAnt, other: AsAnt) -> Bool {
+  one.game.journal == other.game.journal and one.count == other.count
+}
+
+// Such games are shown alike. With the next proof, this covers all of a Session but its ending.
+pub proof fn shows_no_secret(one: AsAnt, other: AsAnt) {
+  require are_alike(one, other)
+
+  claim one.screen() == other.screen() and one.prompt() == other.prompt()
+  claim one.help() == other.help() and one.is_over() == other.is_over()
+}
+
+// They answer any line alike, and stay alike until the ant senses something different.
+// This is only here to be proved, and nothing calls it.
+pub fn tells_no_secret(edit one: AsAnt, edit other: AsAnt, line: Str) -> Bool fails nothing {
+  claim result
+
+  if not are_alike(one, other) { return true }
+  reply = one.respond(line)
+  other_reply = other.respond(line)
+  reply == other_reply
+    and (are_alike(one, other) or one.game.journal.in_sight() != other.game.journal.in_sight())
+}

@@ -206,11 +206,15 @@ pub fn sense(desert: Chart, position: Point) -> List<Sighting> {
   }
 
   // Nothing in range is hidden from it.
-  claim every thing in things {
+  claim every thing: Thing {
     if position.distance(desert.place(thing)) <= thing.sight() {
       result.any(sighting => sighting.thing == thing)
     }
   }
+
+  // Each thing comes once and in a fixed order, so the order can't hint at what has moved.
+  claim result.map(sighting => sighting.thing)
+    == things.filter(thing => desert.is_in_sight(thing, position))
 
   things
     .filter(thing => desert.is_in_sight(thing, position))

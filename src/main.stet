@@ -16,6 +16,9 @@ data Options {
 
 Options is cli.Cli { role as "--role", level as "--level" }
 
+// Once the ending has told a human ant the secrets, it gets no further move.
+claim before AsAnt.respond(_, _) { not AsAnt.ending called }
+
 // A fresh seed is short enough to type in again.
 const fresh_seeds = 1_000_000
 

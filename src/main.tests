@@ -20,6 +20,19 @@ test "help and mistakes take no time" with scenarios {
   })
 }
 
+test "the tricks are only revealed after the ant's last prompt" with scenarios {
+  with_tool(() => {
+    input = "e 4\nse 1\nhelp\nmap\nlog\n?\nn 13\n" + each("", "quit\n", "n 12\n".repeat(20))
+    output = run_command("--role ant --seed 5", input: input).stdout
+    pages = output.split_text("Your run?\n").list()
+    for index, page in pages {
+      for secret in ["Tricks played", "actual path", "  2  stumps", "9E 1S  "] {
+        expect page.contains(secret) == (index == pages.size - 1)
+      }
+    }
+  })
+}
+
 test "the role is asked for until it's given" with scenarios {
   with_tool(() => {
     output = run_command("", input: "beetle\nt\n").stdout
