@@ -12,6 +12,8 @@ import ./session { Level, Reply, Session }
 import ./trickster
 
 pub type AsAnt { game: Duel, count: Reckoning, rng: random.Rng }
+  // The ending has a belief to show for every run.
+  claim @count.trail.size == @game.turns.size
 
 pub fn AsAnt.new(seed: Int, level: Level) -> AsAnt {
   var rng = random.new(seed)
@@ -53,6 +55,14 @@ pub AsAnt is Session {
         and turn.run == run
         and @game.turns == old @game.turns + [turn]
     }
+
+    // What the player believed as it set off is kept for the ending, and is never rewritten.
+    claim @count.trail
+      == if @game.turns.size > old @game.turns.size {
+        old @count.trail + [old @count.belief]
+      } else {
+        old @count.trail
+      }
 
     // A mistyped line is refused. No refusal touches the game, the count or the trickster's luck.
     claim if command.parse_ant(line) is none { result is :said(_) }

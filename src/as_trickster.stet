@@ -18,6 +18,8 @@ pub type AsTrickster {
   game: Duel,
   trail: List<Belief>,  // the ant's best guess at the start of each run
 }
+  // The ending has a belief to show for every run.
+  claim @trail.size == @game.turns.size
 
 pub fn AsTrickster.new(seed: Int, level: Level) -> AsTrickster {
   var rng = random.new(seed)
@@ -83,6 +85,9 @@ pub AsTrickster is Session {
     } else {
       identical(self, old self)
     }
+
+    // What the ant believed as it set off is kept for the ending, and is never rewritten.
+    claim if result is :changed { @trail == old @trail + [ant.plan(old @game.journal).belief] }
 
     spec order = command.parse_trickster(line)
     spec was_on = not (old self).is_over()

@@ -54,13 +54,13 @@ spec fn stride_after(turns: [Turn]) -> Stride {
   if last.trick is some(:legs(stride)) { stride } else { stride_after(turns[..turns.size - 1]) }
 }
 
-spec fn walked_east(turns: [Turn]) -> Int {
+pub spec fn walked_east(turns: [Turn]) -> Int {
   last = turns.last() else return 0
   walked_east(turns[..turns.size - 1])
     + last.run.direction.eastward * (last.run.steps * stride_after(turns).cells)
 }
 
-spec fn walked_north(turns: [Turn]) -> Int {
+pub spec fn walked_north(turns: [Turn]) -> Int {
   last = turns.last() else return 0
   walked_north(turns[..turns.size - 1])
     + last.run.direction.northward * (last.run.steps * stride_after(turns).cells)

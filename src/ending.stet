@@ -26,10 +26,31 @@ pub fn lines(game: Duel, beliefs: [Belief]) -> List<Text> {
 data Stretch { from: Point, to: Point }
 data Stage { turn: Turn, believed: Stretch, actual: Stretch }
 
+spec fn is_end_of(place: Point, turns: [Turn]) -> Bool {
+  place.east == duel.walked_east(turns) and place.north == duel.walked_north(turns)
+}
+
 // The actual path comes from playing the recorded turns again.
 fn retrace(game: Duel, beliefs: [Belief]) -> List<Stage> {
+  claim result.size == game.turns.size
+
+  // Each actual stretch goes from where the ant really was to where that run really took it.
+  claim every index, stage in result {
+    stage.turn == game.turns[index]
+      and is_end_of(stage.actual.from, game.turns[..index])
+      and is_end_of(stage.actual.to, game.turns[..index + 1])
+  }
+
+  // Each believed stretch is the same run, from the place and on the legs that it believed in.
+  claim every index, stage in result {
+    stage.believed.from == beliefs[index].position
+      and stage.believed.to == stage.believed.from.after(stage.turn.run, beliefs[index].stride)
+  }
+
   var replay = Duel(game.journal.chart, game.journal.runs_allowed), stages = List<Stage>()
   for index, turn in game.turns {
+    invariant replay.turns == game.turns[..index]
+
     from = replay.position
     replay = replay.after(turn) else panic("this turn was allowed when it was played")
     belief = beliefs[index]
