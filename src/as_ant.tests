@@ -1,6 +1,9 @@
 import ./ant
+import ./chart { Landmark }
+import ./grid { Direction, Stride }
 import ./samples { played, turn }
 import ./trick { Trick }
+import ./witness { Seen }
 
 test "a careful player can win" {
   var side = AsAnt(1, :easy)
@@ -59,4 +62,45 @@ test "unsensed tricks stay secret to the last run, even once the budget is spent
 
   expect tricked.game.turns.size == 12
   expect tricked.ending() != plain.ending()
+}
+
+// Types the line, and notes down the run that follows, if one does.
+fn watch(edit side: AsAnt, line: Str, edit runs: List<Seen>) {
+  screen = side.screen()
+  earlier = copy side.game
+  _ = side.respond(line)
+  if side.game.turns.size > earlier.turns.size { runs.push(Seen(screen, earlier, side.game)) }
+}
+
+// A wise run is the computer's. Those keep a game near the things that correct the count.
+type Move = wise_run | run(Run) | trust_all | assume(Stride) | at(Direction, u8)
+
+fn Move.lines(self, known: Journal) -> List<Text> {
+  match self {
+    :wise_run => [ant.plan(known).run.label()]
+    :run(run) => [run.label()]
+    :trust_all => Landmark.all.map(landmark => "trust {landmark.name}")
+    :assume(stride) => ["assume {stride.name}"]
+    :at(direction, cells) => ["at {cells}{direction.short}"]
+  }
+}
+
+test "the ending shows what was believed and what happened" (seed: u8, moves: List<Move>) {
+  var side = AsAnt(seed, :hard), runs = List<Seen>()
+  for next in moves {
+    if side.is_over() { break }
+    for line in next.lines(side.game.journal) { watch(edit side, line, edit runs) }
+    witness.expect_true_ending(side.ending(), runs, side.game)
+  }
+}
+
+test "the ending can be read when the count is as far off as it can be" {
+  var side = AsAnt(5, :fair), runs = List<Seen>()
+  way = each(Direction.all).short
+  for line in ["at 999{way} 999{way}", "{way} 12", "at 999{way}", "{way} 12"] {
+    watch(edit side, line, edit runs)
+  }
+
+  expect runs.size == 2
+  witness.expect_true_ending(side.ending(), runs, side.game)
 }

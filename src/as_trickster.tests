@@ -1,5 +1,6 @@
 import ./samples { played, turn }
 import ./trickster
+import ./witness { Seen }
 
 fn resumed_after(first: Turn) -> AsTrickster {
   AsTrickster { game: played([first]), trail: [Belief {}] }
@@ -50,4 +51,16 @@ test "any game can be shown, and its ending lists each trick" (seed: u8, tricks:
 
   reveal_text = side.ending().join("\n")
   expect labels.all(label => reveal_text.contains(label))
+}
+
+test "the ending shows what was believed and what happened" (seed: u8, tricks: List<Trick?>) {
+  var side = AsTrickster(seed, :hard), runs = List<Seen>()
+  while not side.is_over() {
+    screen = side.screen()
+    earlier = copy side.game
+    trick = if runs.size < tricks.size { tricks[runs.size] } else { none }
+    side.take_turn(trick) catch _ { side.take_turn(none) }
+    runs.push(Seen(screen, earlier, side.game))
+    witness.expect_true_ending(side.ending(), runs, side.game)
+  }
 }

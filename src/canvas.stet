@@ -5,7 +5,7 @@ import ./grid { Point, nest }
 // With the row labels, a picture fits in 80 columns.
 const max_columns = 72
 const max_rows = 33
-const label_width = 5
+const min_label_width = 4
 const columns_per_label = 8
 
 data Mark { place: Point, symbol: Text }
@@ -29,7 +29,7 @@ pub fn Canvas.lines(self) -> List<Text> {
 
   var lines = List<Text>()
   for row in reverse frame.bottom..frame.top + 1 {
-    var line = Point { east: 0, north: row * frame.zoom }.label().pad_start(label_width - 1) + " "
+    var line = "{frame.row_label(row)} ".pad_start(frame.margin())
     for column in frame.left..=frame.right {
       line += symbols.get((column, row)) else sand(column, row)
     }
@@ -74,13 +74,20 @@ fn Frame.include(edit self, place: Point) {
   @top = max(@top, row)
 }
 
+fn Frame.row_label(self, row: Int) -> Text { Point { east: 0, north: row * @zoom }.label() }
+
+// Room for the longest row label and a space, so that every row starts in the same column.
+fn Frame.margin(self) -> Int {
+  max(min_label_width, max(@row_label(@top).size, @row_label(@bottom).size)) + 1
+}
+
 // Each label's last digit is under its column.
 fn Frame.ruler(self) -> Text {
   var line = ""
   for column in @left..=@right {
     if column % columns_per_label != 0 { continue }
     label = Point { east: column / 2 * @zoom, north: 0 }.label().pad_end(2)
-    line += label.pad_start(label_width + column - @left + 2 - line.size)
+    line += label.pad_start(@margin() + column - @left + 2 - line.size)
   }
 
   line.trim_end()

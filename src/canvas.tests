@@ -26,8 +26,8 @@ test "draws each thing at its coordinates" {
     """
 }
 
-// A game can't take the ant this far.
-type Far = Int where -999 <= it <= 999
+// A game can't take the ant this far, or even its count.
+type Far = Int where -9999 <= it <= 9999
 
 test "a stray ant is always in the picture, which fits a terminal" (east: Far, north: Far) {
   var picture = Canvas()

@@ -25,6 +25,7 @@ test "the trickster's commands" {
 
 test "numbers out of range are refused" {
   expect parse_ant(each("n 0", "n 13", "n -1", "n 99999999999999999999", "at 1000e")) is none
+  expect parse_ant("at -9223372036854775808w") is none
   expect parse_trickster(each("move rock n 0", "move rock n 7")) is none
 }
 

@@ -125,5 +125,7 @@ fn log(stages: [Stage]) -> List<Text> {
 
 fn log_row(number: Str, trick: Str, run: Str, believed: Str, actual: Str, error: Str) -> Text {
   start = "{number.pad_start(3)}  {trick.pad_end(20)}{run.pad_end(7)}"
-  "{start}{believed.pad_end(11)}{actual.pad_end(11)}{error}".trim_end()
+
+  // A count that the player has moved far away can be too long for its column.
+  "{start}{believed.pad_end(9)}  {actual.pad_end(9)}  {error}".trim_end()
 }
