@@ -1,5 +1,6 @@
 import ./duel { Turn }
-import ./samples { at, played, turn }
+import ./grid { Run }
+import ./samples { at, played, tour, turn }
 
 fn after(first: Turn) -> (Reckoning, Journal) {
   known = played([first]).journal
@@ -43,4 +44,26 @@ test "a landmark is only believed when the player trusts it" {
   expect count.belief == Belief { position: at(-9, 0), stride: :stilts }
   count.assume(:normal, known)
   expect count == start
+}
+
+test "assuming other legs doesn't move the count away from a crumb that's smelled" {
+  (start, known) = after(turn(:east, 4, :legs(:stilts)))
+  var count = copy start
+  count.assume(:stumps, known)
+  expect count.belief == Belief { position: at(12, 0), stride: :stumps }
+}
+
+test "left alone, the count is always right" (runs: List<Run>) {
+  var game = played([]), count = Reckoning()
+  for run in runs {
+    game.play(Turn { trick: none, run }) catch :game_over { break }
+    count.advance(game.journal)
+    expect count.belief == Belief { position: game.position, stride: :normal }
+  }
+}
+
+test "with every crumb gathered, it gives the way home" {
+  var count = Reckoning()
+  for runs in 1..=3 { count.advance(played(tour[..runs]).journal) }
+  expect count.screen(played(tour[..3]).journal).last() == "From there, the nest is 8S."
 }

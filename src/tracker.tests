@@ -63,11 +63,39 @@ test "the truth is never ruled out, however far the ant strays" (turns: List<due
   expect_truth_is_tracked(game)
 }
 
+test "the truth survives every move of a landmark that the ant then circles" {
+  trick: Trick = :move(:cactus, each(Direction.all), each(1..7))
+  var game = played([turn(:west, 4)])
+  for next in [
+    turn(:north, 2, trick),
+    turn(:southwest, 2),
+    turn(:southeast, 2),
+    turn(:northeast, 2),
+    turn(:west, 2),
+  ] {
+    game.play(next)
+    expect_truth_is_tracked(game)
+  }
+}
+
 fn expect_truth_is_tracked(game: Duel) {
   expect track(game.journal).any(guess => {
     guess.possibility.position == game.position
       and guess.possibility.stride == game.stride
       and guess.possibility.tricks_left >= game.tricks_left
+      and Landmark.all.all(landmark => is_right_about(landmark, guess.possibility, game))
       and guess.chance > 0.0
   })
+
+  expect places(game).has(game.position)
+}
+
+fn is_right_about(landmark: Landmark, possibility: Possibility, game: Duel) -> Bool {
+  match possibility.landmarks[Int(landmark)] {
+    // A move can go unnoticed, but not while the landmark is in sight.
+    :as_charted =>
+      not (game.has_moved(landmark) and game.desert.is_in_sight(:landmark(landmark), game.position))
+    :missing => game.has_moved(landmark)
+    :moved_to(place) => game.has_moved(landmark) and place == game.desert.place(:landmark(landmark))
+  }
 }
