@@ -1,13 +1,12 @@
 // The player is the ant, and the computer plays the tricks.
 import random
-import ./chart { Chart }
 import ./command
 import ./duel { Duel, Turn }
 import ./ending
 import ./grid { Run, max_steps }
 import ./journal { Journal }
 import ./reckoning { Reckoning }
-import ./route
+import ./rehearsal
 import ./session { Level, Reply, Session }
 import ./trickster
 
@@ -17,8 +16,8 @@ pub type AsAnt { game: Duel, count: Reckoning, rng: random.Rng }
 
 pub fn AsAnt.new(seed: Int, level: Level) -> AsAnt {
   var rng = random.new(seed)
-  desert = Chart.scatter(edit rng)
-  AsAnt { game: Duel(desert, route.par(desert) + level.spare_for_you), count: Reckoning(), rng }
+  game = rehearsal.winnable_game(level.spare_for_you, edit rng)
+  AsAnt { game, count: Reckoning(), rng }
 }
 
 const commands: List<Text> = [

@@ -3,13 +3,13 @@ import random
 import ./ant { Plan }
 import ./belief { Belief }
 import ./canvas { Canvas }
-import ./chart { Chart, Thing }
+import ./chart { Thing }
 import ./command
 import ./duel { Duel, Turn }
 import ./ending
 import ./grid { Point, Run, Stride }
 import ./journal
-import ./route
+import ./rehearsal
 import ./session { Level, Reply, Session }
 import ./tracker
 import ./trick { Trick, max_shift }
@@ -23,8 +23,7 @@ pub type AsTrickster {
 
 pub fn AsTrickster.new(seed: Int, level: Level) -> AsTrickster {
   var rng = random.new(seed)
-  desert = Chart.scatter(edit rng)
-  AsTrickster { game: Duel(desert, route.par(desert) + level.spare_for_computer), trail: [] }
+  AsTrickster { game: rehearsal.winnable_game(level.spare_for_computer, edit rng), trail: [] }
 }
 
 fn AsTrickster.take_turn(edit self, trick: Trick?) {

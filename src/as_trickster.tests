@@ -64,3 +64,9 @@ test "the ending shows what was believed and what happened" (seed: u8, tricks: L
     witness.expect_true_ending(side.ending(), runs, side.game)
   }
 }
+
+test "passing never wins, even where the first map drawn is too hard for the ant" {
+  var side = AsTrickster(each(1, 580019), each(Level.all))
+  while not side.is_over() { expect side.respond("pass") == :changed }
+  expect side.ending().join("\n").ends_with("The ant wins.")
+}

@@ -1,10 +1,10 @@
 // The computer trickster. It tries each trick on an imagined ant, which tracks its possible
 // positions from the real ant's journal, and sees how much later that ant gets home.
 import random
-import ./ant
 import ./chart { Landmark }
 import ./duel { Duel, Turn }
 import ./grid { Direction, Run, Stride }
+import ./rehearsal
 import ./route
 import ./trick { Trick, max_shift }
 
@@ -73,13 +73,7 @@ fn every_trick() -> List<Trick> {
 // How many more runs the imagined ant needs if it's left alone. If the heat stops it, this adds the
 // runs that it still had to go.
 fn runs_to_finish(start: Duel) -> Int {
-  var game = copy start
-  while game.journal.outcome() is none {
-    game.play(Turn { trick: none, run: ant.plan(game.journal).run }) catch _ {
-      panic("a run is only refused once the game is over")
-    }
-  }
-
+  game = rehearsal.left_alone(start)
   unfinished =
     route.runs_needed(game.desert, game.journal.crumbs_left(), game.position, game.stride)
   game.turns.size - start.turns.size + unfinished

@@ -1,5 +1,6 @@
 import ./chart { Chart }
 import ./samples { played, tour, turn }
+import ./ant
 
 // A refused trick would fail the test.
 fn self_play(seed: Int, spare_runs: Int) -> Duel {
