@@ -31,6 +31,24 @@ fn resumed(turns: [Turn]) -> AsAnt {
   AsAnt { game, count, rng: random.new(0) }
 }
 
+test "each correction that's typed reaches the count" {
+  var side = resumed([turn(:west, 3, :move(:cactus, :east, 3))])
+  for (line, belief) in [
+    ("trust cactus", "9W, on stilts"),
+    ("assume stumps", "3W, on stumps"),
+    ("at 4e 2s", "4E 2S, on stumps"),
+  ] {
+    expect side.respond(line) == :changed
+    expect side.screen().has("You believe you're at {belief}.")
+  }
+}
+
+test "the log lists each run and what was sensed" {
+  var side = resumed([turn(:west, 3, :legs(:stilts)), turn(:north, 9)])
+  expect side.respond("log")
+    == :said(["You set out from the nest.", "1. w 3: the cactus (1E away)", "2. n 9: only sand"])
+}
+
 test "a trick that isn't sensed changes nothing that the player is shown" {
   secret = each(Trick.legs(:stilts), :legs(:stumps), :move(:bush, :north, 4))
   var tricked = resumed([turn(:south, 4, secret)]), plain = resumed([turn(:south, 4)])
