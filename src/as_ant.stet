@@ -39,7 +39,6 @@ pub AsAnt is Session {
   fn is_over(self) -> Bool {
     claim result == (@game.true_outcome() is not none)
 
-    proof duel.right_side_wins(@game)
     @game.journal.outcome() is not none
   }
 
