@@ -2,7 +2,7 @@
 
 ## Open questions
 - SPEC.md doesn't say what the trickster may know. Here it sees everything, including the run that the ant is about to make. So "tracking possible positions" means, for either computer player, the places that the ant could be in for all that the ant knows.
-- SPEC.md doesn't say whether the believed path is the bare count of steps. Here it includes the ant's corrections, so a moved landmark bends it too.
+- SPEC.md doesn't say whether the believed path is the bare count of steps. Here it includes the ant's corrections, so a moved landmark bends it too. A run's believed stop is where the ant expected to end as it set off, before it sensed anything there.
 
 ## Rules that must always hold
 1. The ant is always exactly where its steps and the strides in force have taken it.
@@ -15,6 +15,7 @@
 
 ## Other rules
 - The heat allows the runs of the shortest trip on normal legs, as estimated from the map, plus some spare. On easy, fair and hard, a human ant has 11, 8 and 6 spare runs, and the computer ant has 3, 4 and 6.
+- A seed gives the same map at every level, unless that map is drawn again because an ant that's left alone wouldn't get home in time.
 - Getting home on the very last run wins. Visiting the nest without all the crumbs doesn't end the game or cool the ant.
 - The desert has no edge, and nothing blocks a run or a moved landmark. The map zooms out when it has to.
 - A crumb's spot can still be smelled after the crumb is taken.
