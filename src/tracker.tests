@@ -24,6 +24,19 @@ test "one turn can't have held two tricks" {
   expect places(played([turn(:west, 2)])) == [at(-4, 0)]
 }
 
+test "a trick can't be put down to an earlier turn that showed none" {
+  // On other legs, the cactus would have had to move too, and it was in place a run ago.
+  expect places(played([turn(:west, 4), turn(:north, 1)])) == [at(-8, 2)]
+}
+
+test "the likeliest place is one that the ant could be in" {
+  var rng = random.new(226)
+  var game = Duel(Chart.scatter(edit rng), 11)
+  game.play(turn(:southeast, 4, :move(:twig, :north, 2)))
+  game.play(turn(:north, 3, :move(:rock, :west, 5)))
+  expect places(game) == [at(8, -2)]
+}
+
 test "once three tricks are certain, the count can be trusted" {
   game = played([
     turn(:east, 4, :legs(:stilts)),
