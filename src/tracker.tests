@@ -1,5 +1,7 @@
 import random
+import ./belief { Belief }
 import ./duel { Duel }
+import ./exhaustive
 import ./samples { at, played, turn }
 import ./trick { Trick }
 
@@ -64,6 +66,22 @@ test "the truth is never ruled out" (seed: u64) {
     if game.position.after(next.run, game.stride).distance(nest) > 14 { continue }
     game.play(next) catch _ { continue }
     expect_truth_is_tracked(game)
+  }
+}
+
+test "it keeps just the places and strides that legal tricks could lead to" (seed: u64) {
+  var rng = random.new(seed)
+  var game = Duel(Chart.scatter(edit rng), 10)
+  while game.journal.outcome() is none {
+    next = turn(Direction.all[rng.below(8)], rng.between(1, 6), random_trick(edit rng))
+    if game.position.after(next.run, game.stride).distance(nest) > 14 { continue }
+    game.play(next) catch _ { continue }
+
+    tracked = track(game.journal).map(guess => {
+      Belief { position: guess.possibility.position, stride: guess.possibility.stride }
+    })
+
+    expect Set.of(tracked) == exhaustive.ends(game.journal)
   }
 }
 
