@@ -1,5 +1,6 @@
-// A slow model of the tracker, written from the rules. It plays every legal trick on every turn, and
-// keeps the games in which the ant would have sensed what it did. It shares no code with the tracker.
+// A slow model of the tracker, written from the rules. It plays every legal trick on every turn,
+// and keeps the games in which the ant would have sensed what it did. It shares no code with the
+// tracker.
 import ./belief { Belief }
 import ./chart { Thing, things }
 import ./grid { Direction, Point, Stride }
@@ -33,6 +34,7 @@ fn World.with_any_trick(self, journal: Journal) -> List<World> {
     next.moved[thing] = Direction.all.flat_map(way => {
       [1, 2, 3, 4, 5, 6].map(cells => journal.chart.place(thing).toward(way, cells))
     })
+
     worlds.push(next)
   }
 

@@ -48,9 +48,13 @@ const odds_of_one_destination = 0.15
 
 // Everything that fits the journal, likeliest first.
 pub fn track(journal: Journal) -> List<Guess> {
-  var guesses: List<Guess> = [Guess { possibility: Possibility {}, chance: 1.0 }]
-  for index, entry in journal.entries { guesses = follow(guesses, journal.chart, entry, index + 1) }
-  guesses
+  var course = Course {}, chances = Map<Possibility, F64>()
+  follow(Guess { possibility: Possibility {}, chance: 1.0 }, journal, edit course, edit chances)
+
+  total = chances.values().sum()
+  chances
+    .map((possibility, chance) => Guess { possibility, chance: chance / total })
+    .sorted_by(guess => -guess.chance)
 }
 
 // The chance of each position, whatever the stride and the landmarks, likeliest first.
@@ -85,19 +89,82 @@ pub fn Guess.after(self, run: Run) -> Guess {
   Guess { ..self, possibility: Possibility { ..@possibility, position } }
 }
 
-fn follow(guesses: [Guess], chart: Chart, entry: Entry, turns: Int) -> List<Guess> {
-  var chances = Map<Possibility, F64>()
-  for before in guesses.flat_map(guess => guess.with_any_legs()) {
-    var guess = before.after(entry.run)
-    guess.explain(chart, entry) catch RuledOut(_) { continue }
-    if budget - guess.possibility.tricks_left > turns { continue }  // A turn has only one trick.
-    chances.get_or_insert(guess.possibility, 0.0) += guess.chance
+// One way that the ant could have come: where each run ended, and the turns that changed its legs.
+data Course { stops: List<Point> = [], leg_turns: List<Int> = [] }
+
+// Tries each way to go on from `course` through the rest of the journal, and adds those that fit it
+// to `chances`. It leaves `course` as it was.
+fn follow(
+  guess: Guess,
+  journal: Journal,
+  edit course: Course,
+  edit chances: Map<Possibility, F64>,
+) {
+  turn = course.stops.size
+  entry = journal.entries.get(turn) else {
+    if course.has_turns_for(guess.possibility, journal) {
+      chances.get_or_insert(guess.possibility, 0.0) += guess.chance
+    }
+
+    return
   }
 
-  total = chances.values().sum()
-  chances
-    .map((possibility, chance) => Guess { possibility, chance: chance / total })
-    .sorted_by(guess => -guess.chance)
+  for before in guess.with_any_legs() {
+    var next = before.after(entry.run)
+    next.explain(journal.chart, entry) catch RuledOut(_) { continue }
+
+    course.stops.push(next.possibility.position)
+    if next.possibility.stride != guess.possibility.stride { course.leg_turns.push(turn) }
+    follow(next, journal, edit course, edit chances)
+    course.stops.truncate(turn)
+    course.leg_turns.retain(each => each < turn)
+  }
+}
+
+// A turn has only one trick, so each move that's supposed needs a turn of its own.
+fn Course.has_turns_for(self, possibility: Possibility, journal: Journal) -> Bool {
+  moved = Landmark.all.filter(landmark => possibility.landmarks[Int(landmark)] != :as_charted)
+  can_choose_apart(moved.map(landmark => @turns_to_move(:landmark(landmark), journal)), @leg_turns)
+}
+
+// Some turns in a row, ends included. It's empty if `earliest` comes after `latest`.
+data Span { earliest: Int, latest: Int }
+
+// Whether a different turn can be chosen from each span, leaving out those that are taken.
+fn can_choose_apart(spans: [Span], taken: [Int]) -> Bool {
+  span = spans.first() else return true
+  for turn in span.earliest..=span.latest {
+    if not taken.has(turn) and can_choose_apart(spans[1..], taken + [turn]) { return true }
+  }
+
+  false
+}
+
+// The turns on which this could have been moved. Its place on the map has to fit all that was
+// sensed before, and some new place all that was sensed since.
+fn Course.turns_to_move(self, thing: Thing, journal: Journal) -> Span {
+  charted = journal.chart.place(thing)
+  var latest = 0
+  while latest < @stops.size - 1 and @fits(thing, charted, latest, journal) { latest += 1 }
+
+  var earliest = @stops.size
+  for direction in Direction.all {
+    for cells in 1..=max_shift {
+      place = charted.toward(direction, cells)
+      var since = @stops.size
+      while since > 0 and @fits(thing, place, since - 1, journal) { since -= 1 }
+      earliest = min(earliest, since)
+    }
+  }
+
+  Span { earliest, latest }
+}
+
+// Whether the ant would have sensed what it did on this turn, with the thing in this place.
+fn Course.fits(self, thing: Thing, place: Point, turn: Int, journal: Journal) -> Bool {
+  stop = @stops[turn]
+  journal.entries[turn].offset_of(thing).map(offset => stop.plus(offset))
+    == if_in_sight(place, stop, thing)
 }
 
 type RuledOut {}
