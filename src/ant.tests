@@ -39,3 +39,12 @@ test "it often goes out of its way for a landmark, and then sees it" {
 
   expect detours >= 10
 }
+
+test "it doesn't announce a detour to where it knows that a landmark no longer is" {
+  var rng = random.new(184)
+  var game = Duel(Chart.scatter(edit rng), 11)
+  game.play(turn(:west, 5, :move(:twig, :southwest, 3)))
+  game.play(turn(:south, 3))  // It finds the twig beside a crumb.
+  next = plan(game.journal)
+  expect next.run.label() == "n 4" and next.checking is none
+}
