@@ -48,3 +48,40 @@ test "it doesn't announce a detour to where it knows that a landmark no longer i
   next = plan(game.journal)
   expect next.run.label() == "n 4" and next.checking is none
 }
+
+// Whether the ant's likeliest guess is right about itself, and has placed every landmark.
+fn knows_the_truth(game: Duel) -> Bool {
+  guesses = tracker.track(game.journal)
+  Possibility { position, stride, landmarks, .. } = guesses[0].possibility
+  guesses[0].chance > 0.5
+    and (position, stride) == (game.position, game.stride)
+    and Landmark.all.all(each => {
+      place = game.desert.place(:landmark(each))
+      landmarks[Int(each)] == if game.has_moved(each) { :moved_to(place) } else { :as_charted }
+    })
+}
+
+test "unless it's been fooled, a detour ends in sight of its landmark, wherever that now is" {
+  var to_moved_landmarks = 0
+  for seed in 0..150 {
+    var rng = random.new(seed)
+    var game = Duel(Chart.scatter(edit rng), 10)
+    while game.journal.outcome() is none {
+      next = plan(game.journal)
+      stop = game.position.after(next.run, game.stride)
+      if next.checking is some(landmark) and knows_the_truth(game) {
+        expect game.desert.is_in_sight(:landmark(landmark), stop)
+        if game.has_moved(landmark) { to_moved_landmarks += 1 }
+      }
+
+      // Whatever landmark it's about to see is moved, if it can be.
+      seen = Landmark.all.first_where(each => game.desert.is_in_sight(:landmark(each), stop))
+      trick = seen.map(each => Trick.move(each, Direction.all[rng.below(8)], rng.between(1, 4)))
+      game.play(Turn { trick, run: next.run }) catch _ {
+        game.play(Turn { trick: none, run: next.run })
+      }
+    }
+  }
+
+  expect to_moved_landmarks >= 10
+}
