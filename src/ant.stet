@@ -37,23 +37,24 @@ pub fn plan(journal: Journal) -> Plan uses nothing {
   boldest = cheapest(choices, 0.0)
   run = cheapest(choices, cost_of_doubt)
 
-  belief = best_guess(guesses)
-  stop = belief.after(run).position
-  landmark = Landmark.all.first_where(each => journal.chart.is_in_sight(:landmark(each), stop))
+  likeliest = best_guess(guesses)
+  belief = Belief { position: likeliest.possibility.position, stride: likeliest.possibility.stride }
+  stop = likeliest.after(run).possibility
+  landmark =
+    Landmark.all.first_where(each => stop.sighting(:landmark(each), journal.chart) is not none)
   Plan {
     run,
     belief,
-    goal: route.best_goal(goals[Int(belief.stride)], stop, belief.stride).thing,
+    goal: route.best_goal(goals[Int(belief.stride)], stop.position, belief.stride).thing,
     checking: if run == boldest { none } else { landmark },
   }
 }
 
-// The likeliest position, with the stride of the likeliest way to have got there.
-fn best_guess(guesses: [Guess]) -> Belief {
+// The likeliest way to have got to the likeliest position.
+fn best_guess(guesses: [Guess]) -> Guess {
   (position, _) = tracker.positions(guesses)[0]
-  guess = guesses.first_where(each => each.possibility.position == position)
+  guesses.first_where(each => each.possibility.position == position)
     else panic("each position comes from a guess")
-  Belief { position, stride: guess.possibility.stride }
 }
 
 data Choice {

@@ -20,13 +20,15 @@ pub data Possibility {
 // two positions apart.
 pub fn Possibility.first_sighting(self, chart: Chart) -> Sighting? {
   for thing in things {
-    place = @place_of(thing, chart) else continue
-    if @position.distance(place) <= thing.sight() {
-      return Sighting { thing, offset: place.minus(@position) }
-    }
+    if @sighting(thing, chart) is some(sighting) { return sighting }
   }
 
   none
+}
+
+pub fn Possibility.sighting(self, thing: Thing, chart: Chart) -> Sighting? {
+  place = try if_in_sight(try @place_of(thing, chart), @position, thing)
+  Sighting { thing, offset: place.minus(@position) }
 }
 
 fn Possibility.place_of(self, thing: Thing, chart: Chart) -> Point? {
