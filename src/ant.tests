@@ -85,3 +85,25 @@ test "unless it's been fooled, a detour ends in sight of its landmark, wherever 
 
   expect to_moved_landmarks >= 10
 }
+
+test "it doesn't stop short of home on its last run" {
+  var rng = random.new(4839)
+  var game = Duel(Chart.scatter(edit rng), 11)
+  for next in [
+    turn(:east, 6),
+    turn(:northeast, 1, :move(:twig, :southwest, 5)),
+    turn(:west, 9),
+    turn(:west, 5),
+    turn(:southeast, 3),
+    turn(:southwest, 2, :legs(:stumps)),
+    turn(:southwest, 1, :move(:rock, :northwest, 6)),
+    turn(:northeast, 6),
+    turn(:south, 2),
+    turn(:southwest, 2),
+  ] {
+    game.play(next)
+  }
+
+  expect plan(game.journal).belief == Belief { position: game.position, stride: game.stride }
+  expect left_alone(game).journal.outcome() == :home
+}
