@@ -1,6 +1,7 @@
 import random
 import ./duel { Duel, Turn }
-import ./samples { played, turn }
+import ./journal { Entry }
+import ./samples { played, tour, turn }
 import ./trick { Trick }
 
 fn left_alone(take start: Duel) -> Duel {
@@ -106,4 +107,32 @@ test "it doesn't stop short of home on its last run" {
 
   expect plan(game.journal).belief == Belief { position: game.position, stride: game.stride }
   expect left_alone(game).journal.outcome() == :home
+}
+
+type FewSteps = Int where 1 <= it <= 3
+type Straying = List<(Stride, Direction, FewSteps)> where it.size <= 3
+
+test "by its own odds, no last run is likelier to get it home" (straying: Straying) {
+  var game = played(tour[..3])
+  for (stride, direction, steps) in straying {
+    game.play(turn(direction, steps, if stride == game.stride { none } else { :legs(stride) }))
+    if game.journal.outcome() == :home { return }
+  }
+
+  known = Journal { ..game.journal, runs_allowed: game.turns.size + 1 }
+  chosen = odds_of_home(known, plan(known).run)
+  for direction in Direction.all {
+    for steps in 1..=12 {
+      expect odds_of_home(known, Run { direction, steps }) <= chosen
+    }
+  }
+}
+
+// The game's own rules say whether each guess would be home.
+fn odds_of_home(known: Journal, run: Run) -> F64 {
+  tracker.track(known).flat_map(guess => guess.with_any_legs()).sum(guess => {
+    entry = Entry { run, sightings: duel.sense(known.chart, guess.after(run).possibility.position) }
+    later = Journal { ..known, entries: known.entries + [entry] }
+    if later.outcome() == :home { guess.chance } else { 0.0 }
+  })
 }
