@@ -88,19 +88,19 @@ test "unless it's been fooled, a detour ends in sight of its landmark, wherever 
 }
 
 test "it doesn't stop short of home on its last run" {
-  var rng = random.new(4839)
+  var rng = random.new(2076)
   var game = Duel(Chart.scatter(edit rng), 11)
   for next in [
-    turn(:east, 6),
-    turn(:northeast, 1, :move(:twig, :southwest, 5)),
-    turn(:west, 9),
-    turn(:west, 5),
     turn(:southeast, 3),
-    turn(:southwest, 2, :legs(:stumps)),
-    turn(:southwest, 1, :move(:rock, :northwest, 6)),
-    turn(:northeast, 6),
-    turn(:south, 2),
-    turn(:southwest, 2),
+    turn(:east, 2),
+    turn(:west, 8),
+    turn(:northwest, 2, :legs(:stumps)),
+    turn(:northwest, 1),
+    turn(:northeast, 9),
+    turn(:east, 12, :move(:cactus, :west, 6)),
+    turn(:west, 6, :move(:bush, :south, 5)),
+    turn(:southeast, 2),
+    turn(:southeast, 3),
   ] {
     game.play(next)
   }
