@@ -1,7 +1,7 @@
 // The computer ant. It's given a journal and nothing else.
 import ./belief { Belief }
 import ./chart { Chart, Landmark, Thing }
-import ./grid { Direction, Point, Run, Stride, max_steps }
+import ./grid { Direction, Point, Run, Stride, max_steps, nest, reach }
 import ./journal { Journal, Sighting }
 import ./route { Goal }
 import ./tracker { Guess, Possibility }
@@ -27,13 +27,9 @@ pub fn plan(journal: Journal) -> Plan uses nothing {
   prospects = guesses.first_items(guesses_weighed).flat_map(guess => guess.with_any_legs())
   goals = Stride.all.map(stride => route.goals(journal.chart, journal.crumbs_left(), stride))
 
-  var choices = List<Choice>()
-  for direction in Direction.all {
-    for steps in 1..=max_steps {
-      choices.push(weigh(Run { direction, steps }, prospects, goals, journal.chart))
-    }
-  }
-
+  is_last_chance = journal.runs_left() == 1 and journal.crumbs_left().is_empty()
+  runs = if is_last_chance { likeliest_runs_home(guesses) } else { every_run() }
+  choices = runs.map(run => weigh(run, prospects, goals, journal.chart))
   boldest = cheapest(choices, 0.0)
   run = cheapest(choices, cost_of_doubt)
 
@@ -48,6 +44,30 @@ pub fn plan(journal: Journal) -> Plan uses nothing {
     goal: route.best_goal(goals[Int(belief.stride)], stop.position, belief.stride).thing,
     checking: if run == boldest { none } else { landmark },
   }
+}
+
+fn every_run() -> List<Run> {
+  var runs = List<Run>()
+  for direction in Direction.all {
+    for steps in 1..=max_steps { runs.push(Run { direction, steps }) }
+  }
+
+  runs
+}
+
+// On the last run, it's no use to end near the nest or to know the way. Any guess may be the only
+// hope, however unlikely.
+fn likeliest_runs_home(guesses: [Guess]) -> List<Run> {
+  prospects = guesses.flat_map(guess => guess.with_any_legs())
+  var best = 0.0
+  for run in every_run() { best = max(best, chance_of_home(run, prospects)) }
+  every_run().filter(run => chance_of_home(run, prospects) == best)
+}
+
+fn chance_of_home(run: Run, prospects: [Guess]) -> F64 {
+  prospects
+    .filter(prospect => prospect.after(run).possibility.position.distance(nest) <= reach)
+    .sum(prospect => prospect.chance)
 }
 
 // The likeliest way to have got to the likeliest position.
