@@ -1,5 +1,6 @@
 // These tests run the real main on a simulated machine.
-import server/scenarios { run_command }
+import server/scenarios { run_command, start_command, wait }
+import ./grid { Run }
 
 fn with_tool(scene: fn()) { scenarios.run(main, autostart: false, scene) }
 
@@ -44,4 +45,36 @@ test "the role is asked for until it's given" with scenarios {
 
 test "a wrong option is refused" with scenarios {
   with_tool(() => { expect run_command("--level impossible").exit_code == 2 })
+}
+
+type Runs = List<Run> where it.size <= 6
+
+test "each of a human ant's runs takes half a second, whatever tricks are played or left" (
+  seed: u8,
+  runs: Runs,
+) with scenarios {
+  with_tool(() => {
+    game = start_command("--role ant --seed {seed} --level hard")
+    wait(1s)
+    for run in runs {
+      if game.exit_code() is not none { break }
+      earlier = game.stdout()
+      game.type_text("{run.label()}\n")
+      wait(495ms)
+      expect game.stdout().size == earlier.size
+      wait(10ms)
+      expect game.stdout().size > earlier.size
+    }
+
+    game.close_input()
+    expect game.wait_for_exit(1s) == 0
+  })
+}
+
+test "no other line keeps the player waiting" with scenarios {
+  with_tool(() => {
+    (role, input) = each(("ant", "log\nat 4e\nassume stilts\nn 13\n"), ("trickster", "p\nstilts\n"))
+    game = start_command("--role {role} --seed 5", piped_input: input.bytes)
+    expect game.wait_for_exit(5ms) == 0
+  })
 }
