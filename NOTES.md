@@ -21,5 +21,6 @@
 - A crumb's spot can still be smelled after the crumb is taken.
 - Smelling the nest or a crumb corrects a human ant's count by itself. A landmark only does so after `trust`. If the corrected place fits the last run at another stride, the count adopts that stride.
 - Giving the ant its normal legs back costs a trick. Giving it the legs that it already has is refused.
+- A human ant's run takes half a second, so that the wait doesn't show whether there are tricks left. It takes longer only if the computer is still thinking, as it might be on a slow machine.
 - An empty line only passes once the trickster has no tricks left.
 - `quit`, or the end of the input, reveals the game so far and exits with 0.

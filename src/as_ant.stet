@@ -31,6 +31,10 @@ const commands: List<Text> = [
   "  map, help, quit",
 ]
 
+// The trickster only thinks while it has a trick left, so a quick reply would show that it has
+// none. It has been seen to take 200 ms.
+const run_time = 500ms
+
 pub AsAnt is Session {
   fn help(self) -> List<Text> { session.rules + commands }
   fn screen(self) -> List<Text> { @count.screen(@game.journal) }
@@ -86,6 +90,10 @@ pub AsAnt is Session {
     :changed
   }
 
+  fn reply_time(self, line: Str) -> Duration {
+    if command.parse_ant(line) is some(:run(_)) { run_time } else { 0s }
+  }
+
   fn ending(self) -> List<Text> {
     // The player is told that they've won just when they really have.
     claim result.last() is some(verdict)
@@ -119,11 +127,12 @@ fn are_alike(one: AsAnt, other: AsAnt) -> Bool {
 }
 
 // Such games are shown alike. With the next proof, this covers all of a Session but its ending.
-pub proof fn shows_no_secret(one: AsAnt, other: AsAnt) {
+pub proof fn shows_no_secret(one: AsAnt, other: AsAnt, line: Str) {
   require are_alike(one, other)
 
   claim one.screen() == other.screen() and one.prompt() == other.prompt()
   claim one.help() == other.help() and one.is_over() == other.is_over()
+  claim one.reply_time(line) == other.reply_time(line)
 }
 
 // They answer any line alike, and stay alike until the ant senses something different.

@@ -121,6 +121,8 @@ pub AsTrickster is Session {
     :changed
   }
 
+  fn reply_time(self, _line: Str) -> Duration { 0s }
+
   fn ending(self) -> List<Text> {
     // The player is told that they've won just when they really have.
     claim result.last() is some(verdict)

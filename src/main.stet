@@ -3,7 +3,7 @@ import cli
 import io
 import ./as_ant { AsAnt }
 import ./as_trickster { AsTrickster }
-import ./session { Level, Session }
+import ./session { Level, Reply, Session }
 
 type Role = ant | trickster
 
@@ -52,7 +52,7 @@ fn play<S: Session>(take game: S, edit input: io.Reader) {
     match line {
       "help" | "?" => print(game.help())
       "map" => show(game)
-      else => match game.respond(line) {
+      else => match respond_on_time(edit game, line) {
         :said(lines) => print(lines)
         :changed => if not game.is_over() { show(game) }
       }
@@ -60,6 +60,14 @@ fn play<S: Session>(take game: S, edit input: io.Reader) {
   }
 
   print(game.ending())
+}
+
+fn respond_on_time<S: Session>(edit game: S, line: Str) -> Reply {
+  due = Clock.monotonic() + game.reply_time(line)
+  reply = game.respond(line)
+  early = due - Clock.monotonic()
+  if early > 0s { _ = Timer.sleep(early) }
+  reply
 }
 
 fn show<S: Session>(game: S) {

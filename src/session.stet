@@ -9,6 +9,7 @@ pub trait Session {
   screen(self) -> List<Text>
   prompt(self) -> Text
   respond(edit self, line: Str) -> Reply
+  reply_time(self, line: Str) -> Duration  // the reply isn't shown any sooner
   is_over(self) -> Bool
   ending(self) -> List<Text>
 }
