@@ -28,10 +28,10 @@ This is the ending after `e 4`, `se 1`, `w 12` and `quit`, with `--role ant --se
 - **The tricks.** Every trick is recorded when it's played, and the tricks recorded and the tricks left add up to the budget. Only a recorded trick changes the stride or moves a landmark. A landmark moves at most once, and crumbs never move. Until the game ends, a trick is refused only if it would be the fourth, give the ant the legs that it has, or move a landmark again.
 - **The senses.** A turn adds nothing to the ant's journal but its run and the things in range of where it stopped: all of them, in a fixed order, at their true offsets from it. The ranges are only tested.
 - **The computer ant.** Each of its runs is worked out from that journal alone, which also has the starting map and the time limit.
-- **The secret.** If a human ant has typed and sensed the same in two games on the same map and level, it gets the same screens, prompts, help and replies, whatever tricks were played or are left. It can't move once it has been given the ending. That the ending only comes when the game is over or you quit is only tested. That every run takes half a second, which hides the computer's thinking, is only tested too.
+- **The secret.** If a human ant has typed and sensed the same in two games on the same map and level, it gets the same screens, prompts, help and replies, whatever tricks were played or are left. It can't move once it has been given the ending. That every run takes half a second, which hides the computer's thinking, is only tested.
 - **Your moves.** Until the game ends, the run or the allowed trick that you type is the one that's recorded, and a pass records no trick. That's proved from the text for every move in the forms `ne 4`, `stilts`, `move rock ne 3`, `pass` and `p`. Reading other spellings, and telling that a line is mistyped, are only tested.
 - **Refusals.** A trick or a line that's refused leaves the game as it was, and a human ant's count too.
-- **The winner.** The ant wins just when it has really stopped within a cell of every crumb, and is now within a cell of the nest. Otherwise the heat wins, on the last run and no sooner. The ending says "You win!" just when your side has won. Its other words are only tested.
+- **The winner.** The ant wins just when it has really stopped within a cell of every crumb, and is now within a cell of the nest. Otherwise the heat wins, on the last run and no sooner. The ending says "You win!" just when your side has won. Its other words are only tested. It only comes once the game is over or you've left, and what counts as leaving (`quit`, or the end of the input) is only tested.
 - **The ending's paths.** What the ant believed as it set off on each run is kept, and never rewritten. The ending works out each run's true start and stop, and its believed ones from the beliefs that it's handed. Handing it those, and printing the table and the picture, are only tested.
 
 The proofs don't rule out a crash or an endless loop. `stet prove --list-claims` lists the claims.

@@ -186,7 +186,12 @@ pub fn Duel.play(edit self, turn: Turn) {
 
   @position = @position.after(turn.run, @stride)
   @turns.push(turn)
-  @journal.entries.push(Entry { run: turn.run, sightings: sense(@desert, @position) })
+  entry = Entry { run: turn.run, sightings: sense(@desert, @position) }
+  prove every crumb: Crumb {
+    entry.reaches(:crumb(crumb)) == ends_by(@turns, @desert.crumbs[Int(crumb)])
+  }
+
+  @journal.entries.push(entry)
 }
 
 // The game as it would be after this turn, or none if the turn would be refused.
@@ -207,7 +212,8 @@ pub fn sense(desert: Chart, position: Point) -> List<Sighting> {
 
   // Nothing in range is hidden from it.
   claim every thing: Thing {
-    if position.distance(desert.place(thing)) <= thing.sight() {
+    if (desert.place(thing).east - position.east).abs() <= thing.sight()
+        and (desert.place(thing).north - position.north).abs() <= thing.sight() {
       result.any(sighting => sighting.thing == thing)
     }
   }

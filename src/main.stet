@@ -19,6 +19,13 @@ Options is cli.Cli { role as "--role", level as "--level" }
 // Once the ending has told a human ant the secrets, it gets no further move.
 claim before AsAnt.respond(_, _) { not AsAnt.ending called }
 
+// Nobody's game is cut short: the ending only comes once it's over, or the player has left.
+claim before AsAnt.ending(_) { last AsAnt.is_over returned true or last ask returned none }
+
+claim before AsTrickster.ending(_) {
+  last AsTrickster.is_over returned true or last ask returned none
+}
+
 // A fresh seed is short enough to type in again.
 const fresh_seeds = 1_000_000
 
