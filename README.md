@@ -42,7 +42,7 @@ The proofs don't rule out a crash or an endless loop. `stet prove --list-claims`
 
 ## What's only tested
 
-- The computer never rules out the ant's true position.
+- The computer tracks just the places that the ant could be in, so it never rules out the true one. Tests compare it with a slow model that plays every legal trick.
 - The ending's table and picture. Tests play games from both sides, and compare every row and every drawn cell with what the screen said was believed and with where the ant really stopped.
 - How a human ant's count is kept and corrected.
 - How well the computer plays, the maps, passing lines to and from the terminal, and the wording of all that's printed.
