@@ -43,6 +43,20 @@ test "each correction that's typed reaches the count" {
   }
 }
 
+fn after_typing(seed: Int, lines: [Str]) -> AsAnt {
+  var side = AsAnt(seed, :fair)
+  for line in lines { _ = side.respond(line) }
+  side
+}
+
+test "a correction can't move the count away from the nest that's smelled" {
+  var side = after_typing(182, ["nw 3", "se 2"])
+  reply = side.respond(each("trust twig", "at 9e 9n"))
+  expect side.screen().has("You smell the nest (1E 1S away), so you're certainly at 1W 1N.")
+  expect side.screen().has("You believe you're at 1W 1N, on normal legs.")
+  expect reply == :said(["You smell the nest, so you're certainly at 1W 1N."])
+}
+
 test "the log lists each run and what was sensed" {
   var side = resumed([turn(:west, 3, :legs(:stilts)), turn(:north, 9)])
   expect side.respond("log")
