@@ -13,6 +13,8 @@ import ./trickster
 pub type AsAnt { game: Duel, count: Reckoning, rng: random.Rng }
   // The ending has a belief to show for every run.
   claim @count.trail.size == @game.turns.size
+  // While the ant smells the nest or a crumb's spot, its count is where it really is.
+  claim if @game.journal.has_smell() { @count.belief.position == @game.position }
 
 pub fn AsAnt.new(seed: Int, level: Level) -> AsAnt {
   var rng = random.new(seed)

@@ -126,6 +126,26 @@ test "the ending shows what was believed and what happened" (seed: u8, moves: Li
   }
 }
 
+// Between the drawn moves, the computer's runs keep bringing the ant back to a smell.
+test "a place that the screen calls certain is where the ant and its count are" (
+  seed: u8,
+  moves: List<Move>,
+) {
+  var side = AsAnt(seed, :hard)
+  for next in moves.flat_map(each => [Move.wise_run, :wise_run, each]) {
+    if side.is_over() { break }
+    for line in next.lines(side.game.journal) {
+      _ = side.respond(line)
+      screen = side.screen()
+      place = side.game.position.label()
+      for certainty in screen.filter(shown => shown.contains("certainly")) {
+        expect certainty.ends_with("you're certainly at {place}.")
+        expect screen.any(shown => shown.starts_with("You believe you're at {place},"))
+      }
+    }
+  }
+}
+
 test "the ending can be read when the count is as far off as it can be" {
   var side = AsAnt(5, :fair), runs = List<Seen>()
   way = each(Direction.all).short

@@ -48,6 +48,11 @@ pub type Duel {
       == has_visited(@turns, @desert.crumbs[Int(crumb)])
   }
   claim if @journal.entries.last() is some(last) { last.reaches(:nest) == ends_by(@turns, nest) }
+  // What it sensed last is really there, as seen from where it now stands.
+  claim every sighting in @journal.in_sight() {
+    @position.east + sighting.offset.east == @desert.place(sighting.thing).east
+      and @position.north + sighting.offset.north == @desert.place(sighting.thing).north
+  }
 
 spec fn stride_after(turns: [Turn]) -> Stride {
   last = turns.last() else return :normal

@@ -54,6 +54,11 @@ pub fn Journal.in_sight(self) -> [Sighting] {
   last.sightings
 }
 
+// Whether that includes the nest or a crumb's spot.
+pub spec fn Journal.has_smell(self) -> Bool {
+  @in_sight().any(sighting => sighting.thing is :nest | :crumb(_))
+}
+
 // The sand warms by a degree with each run. This is about the most that a real desert ant can bear.
 pub const fatal_degrees = 55
 
