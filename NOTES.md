@@ -4,7 +4,6 @@
 - SPEC.md doesn't say what the trickster may know. Here it sees everything, including the run that the ant is about to make. So "tracking possible positions" means, for either computer player, the places that the ant could be in for all that the ant knows.
 - SPEC.md doesn't say whether the believed path is the bare count of steps. Here it includes the ant's corrections, so a moved landmark bends it too. A run's believed stop is where the ant expected to end as it set off, before it sensed anything there.
 - Should a fresh seed be held back until the ending? It's printed first, so that a game that's cut off can be played again. But a human ant can type the same runs into a second copy, quit, and read the tricks.
-- Should `trust` and `at` be refused while the ant smells the nest or a crumb? They're obeyed, so the screen can say "you're certainly at" one place and "you believe you're at" another. `assume` keeps to the certain place.
 - Should the computer ant give up its detours once it has no runs to spare? It only heeds the heat on its last run. Giving them up would win it about 1 more game in 400 against random tricks.
 
 ## Rules that must always hold
@@ -14,7 +13,8 @@
 4. When I'm the ant, nothing gives a trick away before the ending, except what I sense.
 5. The computer never rules out the place where the ant really is, and never keeps one that no legal tricks could have led to.
 6. The ant wins just when it gets home with all the food before the heat wins, and an ant that's left alone always can.
-7. A move that's refused or mistyped costs me nothing.
+7. A line that's refused or mistyped costs me nothing, and leaves my count and my legs as they were.
+8. Whenever the screen says that I'm certainly at a place, my count is at that place, whatever I've typed.
 
 ## Other rules
 - The heat allows the runs of the shortest trip on normal legs, as estimated from the map, plus some spare. On easy, fair and hard, a human ant has 11, 8 and 6 spare runs, and the computer ant has 3, 4 and 6.
@@ -23,6 +23,7 @@
 - The desert has no edge, and nothing blocks a run or a moved landmark. The map zooms out when it has to.
 - A crumb's spot can still be smelled after the crumb is taken.
 - Smelling the nest or a crumb corrects a human ant's count by itself. A landmark only does so after `trust`. If the corrected place fits the last run at another stride, the count adopts that stride.
+- While the ant smells the nest or a crumb's spot, a `trust` or an `at` that would move the count off the certain place is refused, in one line that names the first smelled thing on the screen. Trusting a landmark that's out of sight is refused for that instead. Nothing is smelled before the first run.
 - `assume` counts the last run again from its believed start, so it undoes a `trust` or an `at` since that run, unless the ant smells the nest or a crumb, which then sets the place.
 - With all the food and one run left, the computer ant makes the run that's likeliest to get it home. That may not be the one that suits its single best guess.
 - The computer ant only announces a detour to a landmark that it expects to see, where it now thinks that landmark is.

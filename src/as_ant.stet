@@ -68,6 +68,22 @@ pub AsAnt is Session {
         old @count.trail
       }
 
+    // An `at` is obeyed, unless the ant has a smell and is really somewhere else.
+    claim if command.parse_ant(line) is some(:at(position)) {
+      if @game.journal.has_smell() and position != @game.position {
+        result is :said(_)
+      } else {
+        result is :changed and @count.belief.position == position
+      }
+    }
+
+    // A landmark in sight can be trusted, unless the ant has a smell and the landmark has moved.
+    claim if command.parse_ant(line) is some(:trust(landmark)) {
+      (result is :changed)
+        == (@game.journal.in_sight().any(sighting => sighting.thing == :landmark(landmark))
+          and not (@game.journal.has_smell() and @game.has_moved(landmark)))
+    }
+
     // A mistyped line is refused. No refusal touches the game, the count or the trickster's luck.
     claim if command.parse_ant(line) is none { result is :said(_) }
     claim if result is :said(_) { identical(self, old self) }
@@ -81,11 +97,13 @@ pub AsAnt is Session {
         @game.play(Turn { trick, run }) catch refusal { return :said([refusal.message]) }
         @count.advance(@game.journal)
       }
-      :trust(landmark) => @count.trust(landmark, @game.journal) catch _ {
-        return :said(["You can't see the {landmark.name} from here."])
+      :trust(landmark) => @count.trust(landmark, @game.journal) catch refusal {
+        return :said([refusal.message()])
       }
       :assume(stride) => @count.assume(stride, @game.journal)
-      :at(position) => @count.settle(position, @game.journal)
+      :at(position) => @count.correct(position, @game.journal) catch refusal {
+        return :said([refusal.message()])
+      }
       :log => return :said(log(@game.journal))
     }
 

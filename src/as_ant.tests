@@ -57,6 +57,20 @@ test "a correction can't move the count away from the nest that's smelled" {
   expect reply == :said(["You smell the nest, so you're certainly at 1W 1N."])
 }
 
+test "a refused correction leaves the game, the count and the legs as they were" {
+  start = after_typing(53, ["e 5", "n 1", "assume stilts"])
+  var side = copy start
+  expect side.respond(each("trust bush", "at 5e 1n", "at 10e 2n", "at 0"))
+    == :said(["You smell crumb 2, so you're certainly at 10E 1N."])
+  expect side.game == start.game and side.count == start.count
+}
+
+test "a correction to the certain place is made, and adopts the stride that fits" {
+  var side = after_typing(148, ["se 4", "assume stilts"])
+  expect side.respond(each("trust rock", "at 8e 8s")) == :changed
+  expect side.screen().has("You believe you're at 8E 8S, on normal legs.")
+}
+
 test "the log lists each run and what was sensed" {
   var side = resumed([turn(:west, 3, :legs(:stilts)), turn(:north, 9)])
   expect side.respond("log")

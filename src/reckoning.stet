@@ -24,7 +24,7 @@ pub fn Reckoning.advance(edit self, journal: Journal) {
 }
 
 // Moves the count to `position`. If some stride would have ended the last run there, adopts it too.
-pub fn Reckoning.settle(edit self, position: Point, journal: Journal) {
+fn Reckoning.settle(edit self, position: Point, journal: Journal) {
   fitting = Stride.all.first_where(stride => @recount(stride, journal) == position)
   @belief = Belief { position, stride: fitting else @belief.stride }
 }
@@ -35,13 +35,32 @@ pub fn Reckoning.assume(edit self, stride: Stride, journal: Journal) {
   @belief = Belief { position, stride }
 }
 
-pub type NotInSight {}
+// Why the player's correction isn't made.
+pub type Refusal = not_in_sight(Landmark) | ruled_out(smelled: Thing, certain: Point)
+
+pub fn Refusal.message(self) -> Text {
+  match self {
+    :not_in_sight(landmark) => "You can't see the {landmark.name} from here."
+    :ruled_out(smelled, certain) =>
+      "You smell {smelled.title()}, so you're certainly at {certain.label()}."
+  }
+}
 
 // Takes the landmark to be where the map shows it.
 pub fn Reckoning.trust(edit self, landmark: Landmark, journal: Journal) {
   sighting = journal.in_sight().first_where(each => each.thing == :landmark(landmark))
-    else fail NotInSight {}
-  @settle(implied_position(sighting, journal.chart), journal)
+    else fail Refusal.not_in_sight(landmark)
+  @correct(implied_position(sighting, journal.chart), journal)
+}
+
+// Moves the count where the player says, unless a smell rules that place out.
+pub fn Reckoning.correct(edit self, position: Point, journal: Journal) {
+  if first_smell(journal) is some(smell) {
+    certain = implied_position(smell, journal.chart)
+    if position != certain { fail Refusal.ruled_out(smell.thing, certain) }
+  }
+
+  @settle(position, journal)
 }
 
 // Where the last run would have ended with this stride.
@@ -55,10 +74,13 @@ fn implied_position(sighting: Sighting, chart: Chart) -> Point {
   chart.place(sighting.thing).minus(sighting.offset)
 }
 
+fn first_smell(journal: Journal) -> Sighting? {
+  journal.in_sight().first_where(each => each.thing is not :landmark(_))
+}
+
 // The nest and the crumbs can't be moved, so they settle the matter.
 fn certain_position(journal: Journal) -> Point? {
-  sighting = try journal.in_sight().first_where(each => each.thing is not :landmark(_))
-  implied_position(sighting, journal.chart)
+  implied_position(try first_smell(journal), journal.chart)
 }
 
 pub fn Reckoning.screen(self, journal: Journal) -> List<Text> {

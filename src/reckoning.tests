@@ -39,7 +39,7 @@ test "a landmark is only believed when the player trusts it" {
   expect start.screen(known).has("You see the cactus (1E away)! Unless it has moved, you're at 9W.")
 
   var count = copy start
-  expect count.trust(:rock, known) fails NotInSight {}
+  expect count.trust(:rock, known) fails :not_in_sight(:rock)
   count.trust(:cactus, known)
   expect count.belief == Belief { position: at(-9, 0), stride: :stilts }
   count.assume(:normal, known)
