@@ -71,6 +71,12 @@ test "a correction to the certain place is made, and adopts the stride that fits
   expect side.screen().has("You believe you're at 8E 8S, on normal legs.")
 }
 
+test "a landmark that a smell contradicts is said to have been moved" {
+  screen = after_typing(182, ["nw 3", "se 2"]).screen()
+  expect screen.filter(line => line.starts_with("You see"))
+    == ["You see the twig (1N away). It has been moved!"]
+}
+
 test "the log lists each run and what was sensed" {
   var side = resumed([turn(:west, 3, :legs(:stilts)), turn(:north, 9)])
   expect side.respond("log")
