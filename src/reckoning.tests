@@ -1,6 +1,7 @@
-import ./duel { Turn }
-import ./grid { Run }
-import ./samples { at, played, tour, turn }
+import ./duel { Duel, Turn }
+import ./grid { Direction, Run }
+import ./samples { at, played, sample_chart, tour, turn }
+import ./trick { Trick }
 
 fn after(first: Turn) -> (Reckoning, Journal) {
   known = played([first]).journal
@@ -51,6 +52,57 @@ test "assuming other legs doesn't move the count away from a crumb that's smelle
   var count = copy start
   count.assume(:stumps, known)
   expect count.belief == Belief { position: at(12, 0), stride: :stumps }
+}
+
+// The map has the rock at 5E, as near to the nest and to crumb 1 as it may be. The ant comes to
+// `stop` on stumps, which put its count off unless a smell corrects it.
+fn by_the_rock(stop: Point, trick: Trick?) -> (Reckoning, Duel) {
+  var chart = copy sample_chart
+  chart.landmarks[Int(Landmark.rock)] = at(5, 0)
+  chart.crumbs[0] = at(10, 0)
+
+  var game = Duel(chart, 12), count = Reckoning()
+  for next in [
+    turn(:northwest, 3, :legs(:stumps)),
+    turn(:east, stop.east + 3),
+    turn(:south, 3 - stop.north, trick),
+  ] {
+    game.play(next)
+    count.advance(game.journal)
+  }
+
+  (count, game)
+}
+
+test "a landmark is called moved, or offers a place, just when the smells allow it" {
+  trick: Trick? = if each(true, false) {
+    :move(:rock, each(Direction.all), each(1..=6))
+  } else {
+    none
+  }
+
+  for east in -2..=9 {
+    for north in -2..=2 {
+      stop = at(east, north)
+      (count, game) = by_the_rock(stop, trick)
+      rock = game.desert.place(:landmark(:rock))
+      if stop.distance(rock) > 3 { continue }
+
+      by_the_map = stop.plus(at(5, 0).minus(rock))
+      has_smell = east <= 2 or east >= 8
+      verdict = if has_smell and trick is not none {
+        ". It has been moved!"
+      } else if has_smell or by_the_map == count.belief.position {
+        ", as your count expects."
+      } else {
+        "! Unless it has moved, you're at {by_the_map.label()}."
+      }
+
+      sighting = Sighting { thing: :landmark(:rock), offset: rock.minus(stop) }
+      expect count.screen(game.journal).filter(line => line.starts_with("You see the rock"))
+        == ["You see {sighting.label()}{verdict}"]
+    }
+  }
 }
 
 test "left alone, the count is always right" (runs: List<Run>) {
