@@ -24,7 +24,8 @@
 - A crumb's spot can still be smelled after the crumb is taken.
 - Smelling the nest or a crumb corrects a human ant's count by itself. A landmark only does so after `trust`. If the corrected place fits the last run at another stride, the count adopts that stride.
 - While the ant smells the nest or a crumb's spot, a `trust` or an `at` that would move the count off the certain place is refused, in one line that names the first smelled thing on the screen. Trusting a landmark that's out of sight is refused for that instead. Nothing is smelled before the first run.
-- `assume` counts the last run again from its believed start, so it undoes a `trust` or an `at` since that run, unless the ant smells the nest or a crumb, which then sets the place.
+- While the ant has such a smell, a landmark in sight that isn't where the map shows it is said to have been moved, and no place is offered by it.
+- `assume` counts the last run again from its believed start, so it undoes a `trust` or an `at` since that run. While the ant smells the nest or a crumb, it only changes the legs.
 - With all the food and one run left, the computer ant makes the run that's likeliest to get it home. That may not be the one that suits its single best guess.
 - The computer ant only announces a detour to a landmark that it expects to see, where it now thinks that landmark is.
 - Giving the ant its normal legs back costs a trick. Giving it the legs that it already has is refused.

@@ -106,7 +106,7 @@ pub fn Reckoning.screen(self, journal: Journal) -> List<Text> {
 fn Reckoning.senses(self, journal: Journal) -> List<Text> {
   if journal.entries.is_empty() { return [] }
 
-  var lines = journal.in_sight().map(sighting => @interpret(sighting, journal.chart))
+  var lines = journal.in_sight().map(sighting => @interpret(sighting, journal))
   if lines.is_empty() { lines.push("You sense nothing but sand.") }
   if journal.just_gathered() is some(crumb) {
     lines.push("You pick up {Thing.crumb(crumb).title()}!")
@@ -130,10 +130,12 @@ fn Reckoning.senses(self, journal: Journal) -> List<Text> {
   lines
 }
 
-fn Reckoning.interpret(self, sighting: Sighting, chart: Chart) -> Text {
-  implied = implied_position(sighting, chart)
+fn Reckoning.interpret(self, sighting: Sighting, journal: Journal) -> Text {
+  implied = implied_position(sighting, journal.chart)
   if sighting.thing is not :landmark(_) {
     "You smell {sighting.label()}, so you're certainly at {implied.label()}."
+  } else if certain_position(journal) is some(certain) and implied != certain {
+    "You see {sighting.label()}. It has been moved!"
   } else if implied == @belief.position {
     "You see {sighting.label()}, as your count expects."
   } else {
