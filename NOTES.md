@@ -1,10 +1,7 @@
 # Notes
 
 ## Open questions
-- SPEC.md doesn't say what the trickster may know. Here it sees everything, including the run that the ant is about to make. So "tracking possible positions" means, for either computer player, the places that the ant could be in for all that the ant knows.
-- SPEC.md doesn't say whether the believed path is the bare count of steps. Here it includes the ant's corrections, so a moved landmark bends it too. A run's believed stop is where the ant expected to end as it set off, before it sensed anything there.
-- Should a fresh seed be held back until the ending? It's printed first, so that a game that's cut off can be played again. But a human ant can type the same runs into a second copy, quit, and read the tricks.
-- Should the computer ant give up its detours once it has no runs to spare? It only heeds the heat on its last run. Giving them up would win it about 1 more game in 400 against random tricks.
+None.
 
 ## Rules that must always hold
 1. The ant is always exactly where its steps and the strides in force have taken it.
@@ -17,6 +14,9 @@
 8. Whenever the screen says that I'm certainly at a place, my count is at that place, whatever I've typed.
 
 ## Other rules
+- The trickster sees everything, including the coming run. So "tracking possible positions" means, for either computer player, the places that the ant could be in for all that the ant knows.
+- The believed path includes the ant's corrections, so a moved landmark bends it too. A run's believed stop is where the ant expected to end as it set off, before it sensed anything there.
+- A fresh seed is printed first, so that a game that's cut off can be played again. Rule 4 is about one copy of the game, and doesn't cover replaying the seed in another.
 - The heat allows the runs of the shortest trip on normal legs, as estimated from the map, plus some spare. On easy, fair and hard, a human ant has 11, 8 and 6 spare runs, and the computer ant has 3, 4 and 6.
 - A seed gives the same map at every level, unless that map is drawn again because an ant that's left alone wouldn't get home in time.
 - Getting home on the very last run wins. Visiting the nest without all the crumbs doesn't end the game or cool the ant.
@@ -26,7 +26,7 @@
 - While the ant smells the nest or a crumb's spot, a `trust` or an `at` that would move the count off the certain place is refused, in one line that names the first smelled thing on the screen. Trusting a landmark that's out of sight is refused for that instead. Nothing is smelled before the first run.
 - While the ant has such a smell, a landmark in sight that isn't where the map shows it is said to have been moved, and no place is offered by it.
 - `assume` counts the last run again from its believed start, so it undoes a `trust` or an `at` since that run. While the ant smells the nest or a crumb, it only changes the legs.
-- With all the food and one run left, the computer ant makes the run that's likeliest to get it home. That may not be the one that suits its single best guess.
+- The computer ant keeps its detours even when it has no runs to spare, and only heeds the heat on its last run. If it has all the food then, it makes the run that's likeliest to get it home. That may not be the one that suits its single best guess.
 - The computer ant only announces a detour to a landmark that it expects to see, where it now thinks that landmark is.
 - Giving the ant its normal legs back costs a trick. Giving it the legs that it already has is refused.
 - A human ant's run takes half a second, so that the wait doesn't show whether there are tricks left. It takes longer only if the computer is still thinking, as it might be on a slow machine.

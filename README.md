@@ -11,6 +11,8 @@ A navigation duel for the terminal. A desert ant has to gather three crumbs and 
 
 The game begins by printing its rules and commands. As the ant, type a run such as `ne 4`. Long runs save time, but on the wrong legs they leave you far from where you think you are, so stop by a landmark now and then, and `trust rock` if you believe it. As the trickster, you see each run coming, and answer with `pass`, `stilts`, `stumps`, `normal` or `move rock ne 3`.
 
+A fresh seed is printed first, so that a game that's cut off can be played again. Replaying it in a second copy, with the same runs, shows the tricks, and the game doesn't guard against that.
+
 This is the ending after `e 4`, `se 1`, `w 12` and `quit`, with `--role ant --seed 5`, shortened:
 
        0 .   .   .   .   .   .   .   H - - - - - - - +   .   .   .
