@@ -9,7 +9,7 @@ A navigation duel for the terminal. A desert ant has to gather three crumbs and 
     tmp/main --role ant --level easy                # easy, fair or hard
     tmp/main --role trickster --seed 3              # a seed repeats a game
 
-The game begins by printing its rules and commands. As the ant, type a run such as `ne 4`. Long runs save time, but on the wrong legs they leave you far from where you think you are, so stop by a landmark now and then, and `trust rock` if you believe it. As the trickster, you see each run coming, and answer with `pass`, `stilts`, `stumps`, `normal` or `move rock ne 3`.
+The game begins by printing its rules and commands. As the ant, type a run such as `ne 4`. Long runs save time, but on the wrong legs they leave you far from where you think you are, so stop by a landmark now and then, and `trust rock` if you believe it. While you smell the nest or a crumb's spot, your place is certain, and the game keeps your count there. As the trickster, you see each run coming, and answer with `pass`, `stilts`, `stumps`, `normal` or `move rock ne 3`.
 
 A fresh seed is printed first, so that a game that's cut off can be played again. Replaying it in a second copy, with the same runs, shows the tricks, and the game doesn't guard against that.
 
@@ -32,6 +32,7 @@ This is the ending after `e 4`, `se 1`, `w 12` and `quit`, with `--role ant --se
 - **The computer ant.** Each of its runs is worked out from that journal alone, which also has the starting map and the time limit.
 - **The secret.** If a human ant has typed and sensed the same in two games on the same map and level, it gets the same screens, prompts, help and replies, whatever tricks were played or are left. It can't move once it has been given the ending. That every run takes half a second, which hides the computer's thinking, is only tested.
 - **Your moves.** Until the game ends, the run or the allowed trick that you type is the one that's recorded, and a pass records no trick. That's proved from the text for every move in the forms `ne 4`, `stilts`, `move rock ne 3`, `pass` and `p`. Reading other spellings, and telling that a line is mistyped, are only tested.
+- **The smell.** While a human ant smells the nest or a crumb's spot, its count is where it really is, whatever it has typed. An `at` is refused just when the ant has such a smell and is really somewhere else. A `trust` is refused just when the landmark is out of sight, or the ant has such a smell and the landmark has been moved. Reading those two commands is only tested, and so is what's printed: the certain place, the count, the refusal and "It has been moved!"
 - **Refusals.** A trick or a line that's refused leaves the game as it was, and a human ant's count too.
 - **The winner.** The ant wins just when it has really stopped within a cell of every crumb, and is now within a cell of the nest. Otherwise the heat wins, on the last run and no sooner. The ending says "You win!" just when your side has won. Its other words are only tested. It only comes once the game is over or you've left, and what counts as leaving (`quit`, or the end of the input) is only tested.
 - **The ending's paths.** What the ant believed as it set off on each run is kept, and never rewritten. The ending works out each run's true start and stop, and its believed ones from the beliefs that it's handed. Handing it those, and printing the table and the picture, are only tested.
@@ -46,5 +47,5 @@ The proofs don't rule out a crash or an endless loop. `stet prove --list-claims`
 
 - The computer tracks just the places that the ant could be in, so it never rules out the true one. Tests compare it with a slow model that plays every legal trick.
 - The ending's table and picture. Tests play games from both sides, and compare every row and every drawn cell with what the screen said was believed and with where the ant really stopped.
-- How a human ant's count is kept and corrected.
+- The rest of how a human ant's count is kept and corrected: its legs, and where a run, a `trust` or an `assume` puts it when nothing is smelled.
 - How well the computer plays, the maps, passing lines to and from the terminal, and the wording of all that's printed.
