@@ -12,6 +12,9 @@ None.
 6. The ant wins just when it gets home with all the food before the heat wins, and an ant that's left alone always can.
 7. A line that's refused or mistyped costs me nothing, and leaves my count and my legs as they were.
 8. Whenever the screen says that I'm certainly at a place, my count is at that place, whatever I've typed.
+9. `where all` always has the place and legs that I really have, and never a possibility that no legal tricks could have led to. Each line's tricks are exactly the fewest, and a landmark that's said to have been moved really has been.
+10. `where`, `pick` and `try` tell me nothing that doesn't follow from my map, my runs and what I've sensed.
+11. `where` and `try` change nothing, and `pick` changes only my count.
 
 ## Other rules
 - The trickster sees everything, including the coming run. So "tracking possible positions" means, for either computer player, the places that the ant could be in for all that the ant knows.
@@ -25,7 +28,13 @@ None.
 - Smelling the nest or a crumb corrects a human ant's count by itself. A landmark only does so after `trust`. If the corrected place fits the last run at another stride, the count adopts that stride.
 - While the ant smells the nest or a crumb's spot, a `trust` or an `at` that would move the count off the certain place is refused, in one line that names the first smelled thing on the screen. Trusting a landmark that's out of sight is refused for that instead. Nothing is smelled before the first run.
 - While the ant has such a smell, a landmark in sight that isn't where the map shows it is said to have been moved, and no place is offered by it.
-- `assume` counts the last run again from its believed start, so it undoes a `trust` or an `at` since that run. While the ant smells the nest or a crumb, it only changes the legs.
+- `assume` counts the last run again from its believed start, so it undoes a `trust`, an `at` or a `pick` since that run. Before the first run, and while the ant smells the nest or a crumb, it only changes the legs.
+- `where` lists each possibility once: fewest tricks first, then north to south, then west to east, then stumps, normal legs, stilts. The count never affects the list. It gives the count's number, listed or not, if both the place and the legs match.
+- `where` only draws the places that it lists. Things and `@` cover a `?`.
+- `where` says that a landmark has been moved just when it's moved in every way that fits, seen or not. That includes the ways that need more than the fewest tricks.
+- `pick` takes any number of the whole list, whether or not `where` was typed. Unlike `at`, it never adopts another stride that fits the last run.
+- The word `pick` with anything else after it, or nothing, gets `Pick one of the numbers that "where" lists.` `pick2` is another word, so it's mistyped, as is any other line that starts with `where` or `try`.
+- `where`, `pick` and `try` each answer within a second, even after a whole easy game lost in empty sand.
 - The computer ant keeps its detours even when it has no runs to spare, and only heeds the heat on its last run. If it has all the food then, it makes the run that's likeliest to get it home. That may not be the one that suits its single best guess.
 - The computer ant only announces a detour to a landmark that it expects to see, where it now thinks that landmark is.
 - Giving the ant its normal legs back costs a trick. Giving it the legs that it already has is refused.
