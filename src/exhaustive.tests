@@ -2,7 +2,7 @@
 // and keeps the games in which the ant would have sensed what it did. It shares no code with the
 // tracker.
 import ./belief { Belief }
-import ./chart { Thing, things }
+import ./chart { Landmark, Thing, things }
 import ./grid { Direction, Point, Stride }
 import ./journal { Entry, Journal }
 
@@ -10,7 +10,22 @@ import ./journal { Entry, Journal }
 data World { ant: Belief = Belief {}, tricks: Int = 0, moved: Map<Thing, List<Point>> = Map() }
 
 // Each position and stride that some legal game with this journal ends in.
-pub fn ends(journal: Journal) -> Set<Belief> {
+pub fn ends(journal: Journal) -> Set<Belief> { Set.of(fitting(journal).map(world => world.ant)) }
+
+// The fewest tricks in any of those games that has this end.
+pub fn fewest_tricks(journal: Journal) -> Map<Belief, Int> {
+  var fewest = Map<Belief, Int>()
+  for world in fitting(journal).sorted_by(each => -each.tricks) { fewest[world.ant] = world.tricks }
+  fewest
+}
+
+// The landmarks that every one of those games moves.
+pub fn always_moved(journal: Journal) -> List<Landmark> {
+  worlds = fitting(journal)
+  Landmark.all.filter(landmark => worlds.all(world => world.moved.has(:landmark(landmark))))
+}
+
+fn fitting(journal: Journal) -> List<World> {
   var worlds: List<World> = [World {}]
   for entry in journal.entries {
     worlds = worlds
@@ -18,7 +33,7 @@ pub fn ends(journal: Journal) -> Set<Belief> {
       .filter_map(world => world.after(entry, journal))
   }
 
-  Set.of(worlds.map(world => world.ant))
+  worlds
 }
 
 fn World.with_any_trick(self, journal: Journal) -> List<World> {

@@ -1,7 +1,8 @@
 // A map and shorthand that several modules' tests share.
-import ./chart { Chart }
+import random
+import ./chart { Chart, Landmark }
 import ./duel { Duel, Turn }
-import ./grid { Direction, Point, Run, Steps }
+import ./grid { Direction, Point, Run, Steps, Stride }
 import ./trick { Trick }
 
 pub fn at(east: Int, north: Int) -> Point { Point { east, north } }
@@ -23,4 +24,12 @@ pub fn played(turns: [Turn], runs_allowed: Size = 12) -> Duel {
   var game = Duel(sample_chart, runs_allowed)
   for next in turns { game.play(next) }
   game
+}
+
+pub fn random_trick(edit rng: random.Rng) -> Trick? {
+  match rng.below(8) {
+    0 => :legs(Stride.all[rng.below(3)])
+    1 | 2 => :move(Landmark.all[rng.below(4)], Direction.all[rng.below(8)], rng.between(1, 6))
+    else => none
+  }
 }

@@ -2,7 +2,7 @@ import random
 import ./belief { Belief }
 import ./duel { Duel }
 import ./exhaustive
-import ./samples { at, played, turn }
+import ./samples { at, played, random_trick, turn }
 import ./trick { Trick }
 
 fn places(game: Duel) -> List<Point> { positions(track(game.journal)).map(((place, _)) => place) }
@@ -47,14 +47,6 @@ test "once three tricks are certain, the count can be trusted" {
     turn(:west, 5),
   ])
   expect places(game) == [at(-15, 8)]
-}
-
-fn random_trick(edit rng: random.Rng) -> Trick? {
-  match rng.below(8) {
-    0 => :legs(Stride.all[rng.below(3)])
-    1 | 2 => :move(Landmark.all[rng.below(4)], Direction.all[rng.below(8)], rng.between(1, 6))
-    else => none
-  }
 }
 
 // The ant is kept on the map, where it meets the landmarks again and again.
