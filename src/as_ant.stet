@@ -8,6 +8,7 @@ import ./journal { Journal }
 import ./reckoning { Reckoning }
 import ./rehearsal
 import ./session { Level, Reply, Session }
+import ./survey
 import ./trickster
 
 pub type AsAnt { game: Duel, count: Reckoning, rng: random.Rng }
@@ -29,6 +30,7 @@ const commands: List<Text> = [
   "  trust rock      correct your count by a landmark in sight",
   "  assume stilts   count from your last run on as stilts, stumps or normal",
   "  at 4e 2s        move your count to a place of your choosing",
+  "  where           show each place that you could be in (\"where all\" for more)",
   "  log             list your runs and what you sensed",
   "  map, help, quit",
 ]
@@ -104,6 +106,7 @@ pub AsAnt is Session {
       :at(position) => @count.correct(position, @game.journal) catch refusal {
         return :said([refusal.message()])
       }
+      :survey(lists_all) => return :said(survey.report(@game.journal, @count, lists_all))
       :log => return :said(log(@game.journal))
     }
 

@@ -86,7 +86,7 @@ test "the log lists each run and what was sensed" {
 test "a trick that isn't sensed changes nothing that the player is shown" {
   secret = each(Trick.legs(:stilts), :legs(:stumps), :move(:bush, :north, 4))
   var tricked = resumed([turn(:south, 4, secret)]), plain = resumed([turn(:south, 4)])
-  line = each("log", "trust bush", "assume stilts", "at 4e", "n 99")
+  line = each("log", "where", "trust bush", "assume stilts", "at 4e", "n 99")
   expect tricked.respond(line) == plain.respond(line)
   expect tricked.screen() == plain.screen()
   expect tricked.prompt() == plain.prompt() and tricked.help() == plain.help()
@@ -104,7 +104,7 @@ test "unsensed tricks stay secret to the last run, even once the budget is spent
   )
   var tricked = far_south(secrets), plain = far_south([none, none, none])
   while not plain.is_over() {
-    for line in ["log", "trust bush", "assume stilts", "at 4e", "n 99", "", "se 3"] {
+    for line in ["log", "where all", "trust bush", "assume stilts", "at 4e", "n 99", "", "se 3"] {
       expect tricked.screen() == plain.screen()
       expect tricked.prompt() == plain.prompt() and tricked.help() == plain.help()
       expect tricked.respond(line) == plain.respond(line)

@@ -3,7 +3,14 @@ import ./chart { Landmark }
 import ./grid { Direction, Point, Run, Steps, Stride, nest }
 import ./trick { Shift, Trick }
 
-pub type AntCommand = run(Run) | trust(Landmark) | assume(Stride) | at(Point) | log
+pub type AntCommand =
+  | run(Run)
+  | trust(Landmark)
+  | assume(Stride)
+  | at(Point)
+  | survey(lists_all: Bool)
+  | log
+
 pub type TricksterCommand = pass | play(Trick)
 
 // No game is long enough for the ant to get further from the nest than this.
@@ -12,6 +19,8 @@ type Distance = Int where 0 <= it <= 999
 pub fn parse_ant(line: Str) -> AntCommand? {
   match line.words().list() {
     ["log"] => :log
+    ["where"] => :survey(false)
+    ["where", "all"] => :survey(true)
     ["trust", name] => :trust(try parse_landmark(name))
     ["assume", name] => :assume(try Stride.from_name(name))
     ["at", "0"] => :at(nest)

@@ -16,6 +16,11 @@ test "the ant's other commands" {
   expect parse_ant("log") == :log
 }
 
+test "where can only be followed by all" {
+  expect parse_ant("where") == :survey(false) and parse_ant(" where  all") == :survey(true)
+  expect parse_ant(each("where now", "where 2", "where all all", "whereall", "where4")) is none
+}
+
 test "the trickster's commands" {
   expect parse_trickster(each("p", "pass")) == :pass
   expect parse_trickster("stumps") == :play(:legs(:stumps))

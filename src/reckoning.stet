@@ -83,13 +83,20 @@ fn certain_position(journal: Journal) -> Point? {
   implied_position(try first_smell(journal), journal.chart)
 }
 
-pub fn Reckoning.screen(self, journal: Journal) -> List<Text> {
+// The player's map and its legend, with a `?` at each of `queried` that nothing covers.
+pub fn Reckoning.picture(self, journal: Journal, queried: [Point]) -> List<Text> {
   var picture = Canvas()
+  for place in queried { picture.mark(place, "?") }
   picture.mark_things(journal.chart)
   picture.mark(@belief.position, "@")
 
   var lines = picture.lines()
   lines.push("  @ you, you think   {chart.legend}")
+  lines
+}
+
+pub fn Reckoning.screen(self, journal: Journal) -> List<Text> {
+  var lines = @picture(journal, [])
   lines.push("")
   lines += @senses(journal)
   lines.push(journal.status())

@@ -3,6 +3,7 @@
 import ./belief { Belief }
 import ./chart { Landmark }
 import ./journal { Journal }
+import ./reckoning { Reckoning }
 import ./tracker { Possibility }
 import ./trick { budget }
 
@@ -32,4 +33,35 @@ fn rank(ways: [Possibility]) -> List<Candidate> {
   fewest.map((belief, tricks) => Candidate { belief, tricks }).sorted_by(each => {
     (each.tricks, -each.belief.position.north, each.belief.position.east, each.belief.stride.cells)
   })
+}
+
+// How many candidates are listed, unless the player asks for them all.
+const shortlist_size = 9
+
+// The answer to `where`, or to `where all`.
+pub fn report(known: Journal, count: Reckoning, lists_all: Bool) -> List<Text> {
+  Survey { candidates, moved } = Survey(known)
+  listed = candidates.first_items(if lists_all { candidates.size } else { shortlist_size })
+
+  var lines: List<Text> = [""]
+  lines += count.picture(known, listed.map(each => each.belief.position))
+  lines += ["  ? where you could be", ""]
+  for index, candidate in listed { lines.push("{index + 1}. {candidate.label()}") }
+  lines += mention_rest(candidates.size - listed.size)
+  for landmark in moved { lines.push("The {landmark.name} has been moved.") }
+  lines.push(match candidates.find_where(each => each.belief == count.belief) {
+    some(index) => "Your count is number {index + 1}."
+    none => "Your count is none of them."
+  })
+
+  lines
+}
+
+fn Candidate.label(self) -> Text {
+  needs = if @tricks == 0 { "no tricks" } else { @tricks.with_noun("trick", "tricks") }
+  "{@belief.position.label()} on {@belief.stride.legs} (needs {needs})"
+}
+
+fn mention_rest(unlisted: Int) -> List<Text> {
+  if unlisted == 0 { [] } else { ["And {unlisted} more, which \"where all\" lists."] }
 }

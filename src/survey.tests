@@ -92,3 +92,89 @@ test "it's as exact after every move of a landmark that the ant then circles" {
     expect_exact(game)
   }
 }
+
+// The count of a player who has corrected nothing.
+fn counted(turns: [Turn]) -> Reckoning {
+  var count = Reckoning()
+  for runs in 1..=turns.size { count.advance(played(turns[..runs]).journal) }
+  count
+}
+
+fn reported(turns: [Turn], lists_all: Bool = false) -> List<Text> {
+  report(played(turns).journal, counted(turns), lists_all)
+}
+
+test "where widens the map to draw each place, and the count covers its own" {
+  expect reported([turn(:south, 4)]).join("\n") == """
+
+      8N .   .   .   .   .   .   .   3   .   .   .   .   .   2   .
+      7N
+      6N .   .   .   .   .   .   .   .   .   .   .   .   .   .   .
+      5N
+      4N .   .   .   .   .   .   .   .   .   .   B   .   .   .   .
+      3N
+      2N .   .   .   .   .   .   .   .   .   .   .   .   .   .   .
+      1N
+       0 .   .   .   C   .   .   .   H   .   .   .   .   .   1   .
+      1S
+      2S .   .   .   .   .   .   .   .   .   .   .   .   .   .   .
+      3S
+      4S .   .   .   .   .   .   .   ?   .   .   R   .   .   .   .
+      5S
+      6S .   .   .   .   .   .   .   .   .   .   .   .   .   .   .
+      7S
+      8S .   .   .   .   T   .   .   @   .   .   .   .   .   .   .
+      9S
+     10S .   .   .   .   .   .   .   .   .   .   .   .   .   .   .
+     11S
+     12S .   .   .   .   .   .   .   ?   .   .   .   .   .   .   .
+            12W      8W      4W      0       4E      8E     12E
+      @ you, you think   H nest   1-3 crumbs   Rock Cactus Bush Twig
+      ? where you could be
+
+    1. 8S on normal legs (needs no tricks)
+    2. 4S on stumps (needs 1 trick)
+    3. 12S on stilts (needs 1 trick)
+    Your count is number 1.
+    """
+}
+
+// The legend has one too.
+fn marks_drawn(lines: [Text]) -> Int { lines.sum(line => line.count("?")) - 1 }
+
+test "a thing covers a place's mark" {
+  turns = [turn(:west, 4, :move(:cactus, :north, 6))]
+  var count = counted(turns)
+  count.correct(at(1, 1), played(turns).journal)
+  lines = report(played(turns).journal, count, false)
+  expect lines.has("2. 8W on normal legs (needs 1 trick)")
+  expect lines.has("   0 .   ?   .   C   .   ?   .   H   .   .   .   .   .   1   .")
+}
+
+test "where lists and draws nine, and where all the rest as well" {
+  turns = [turn(:south, 7), turn(:south, 1), turn(:east, 1)]
+  expect surveyed(turns).candidates.size == 27
+  (some_of, all_of) = (reported(turns), reported(turns, lists_all: true))
+  expect some_of.count(line => line.contains("(needs")) == 9 and marks_drawn(some_of) == 8
+  expect some_of.last_items(2)
+    == ["And 18 more, which \"where all\" lists.", "Your count is number 1."]
+  expect all_of.count(line => line.contains("(needs")) == 27 and marks_drawn(all_of) == 26
+  expect not all_of.any(line => line.starts_with("And"))
+}
+
+test "with just nine, there are no more to mention" {
+  lines = reported([turn(:south, 12), turn(:east, 1)])
+  expect lines[lines.size - 2].starts_with("9. ")
+}
+
+test "moved landmarks are named in the legend's order" {
+  turns = [
+    turn(:west, 4),
+    turn(:north, 1, :move(:cactus, :south, 6)),
+    turn(:east, 5),
+    turn(:south, 1),
+    turn(:southeast, 2, :move(:rock, :east, 1)),
+  ]
+  expect reported(turns).filter(line => line.starts_with("The "))
+    == ["The rock has been moved.", "The cactus has been moved."]
+}
