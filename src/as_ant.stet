@@ -31,6 +31,7 @@ const commands: List<Text> = [
   "  assume stilts   count from your last run on as stilts, stumps or normal",
   "  at 4e 2s        move your count to a place of your choosing",
   "  where           show each place that you could be in (\"where all\" for more)",
+  "  try ne 4        see where a run would stop from each, without making it",
   "  log             list your runs and what you sensed",
   "  map, help, quit",
 ]
@@ -107,6 +108,7 @@ pub AsAnt is Session {
         return :said([refusal.message()])
       }
       :survey(lists_all) => return :said(survey.report(@game.journal, @count, lists_all))
+      :preview(run) => return :said(survey.preview(@game.journal, run))
       :log => return :said(log(@game.journal))
     }
 

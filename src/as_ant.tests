@@ -77,6 +77,13 @@ test "a landmark that a smell contradicts is said to have been moved" {
     == ["You see the twig (1N away). It has been moved!"]
 }
 
+test "where and try change nothing" {
+  start = after_typing(182, ["nw 3", "at 4e"])
+  var side = copy start
+  expect side.respond(each("where", "where all", "try se 2")) is :said(_)
+  expect side.game == start.game and side.count == start.count
+}
+
 test "the log lists each run and what was sensed" {
   var side = resumed([turn(:west, 3, :legs(:stilts)), turn(:north, 9)])
   expect side.respond("log")
@@ -86,7 +93,7 @@ test "the log lists each run and what was sensed" {
 test "a trick that isn't sensed changes nothing that the player is shown" {
   secret = each(Trick.legs(:stilts), :legs(:stumps), :move(:bush, :north, 4))
   var tricked = resumed([turn(:south, 4, secret)]), plain = resumed([turn(:south, 4)])
-  line = each("log", "where", "trust bush", "assume stilts", "at 4e", "n 99")
+  line = each("log", "where", "try n 2", "trust bush", "assume stilts", "at 4e", "n 99")
   expect tricked.respond(line) == plain.respond(line)
   expect tricked.screen() == plain.screen()
   expect tricked.prompt() == plain.prompt() and tricked.help() == plain.help()
@@ -104,7 +111,9 @@ test "unsensed tricks stay secret to the last run, even once the budget is spent
   )
   var tricked = far_south(secrets), plain = far_south([none, none, none])
   while not plain.is_over() {
-    for line in ["log", "where all", "trust bush", "assume stilts", "at 4e", "n 99", "", "se 3"] {
+    for line in [
+      "log", "where all", "try n 12", "trust bush", "assume stilts", "at 4e", "n 99", "", "se 3",
+    ] {
       expect tricked.screen() == plain.screen()
       expect tricked.prompt() == plain.prompt() and tricked.help() == plain.help()
       expect tricked.respond(line) == plain.respond(line)

@@ -9,6 +9,7 @@ pub type AntCommand =
   | assume(Stride)
   | at(Point)
   | survey(lists_all: Bool)
+  | preview(Run)
   | log
 
 pub type TricksterCommand = pass | play(Trick)
@@ -17,7 +18,8 @@ pub type TricksterCommand = pass | play(Trick)
 type Distance = Int where 0 <= it <= 999
 
 pub fn parse_ant(line: Str) -> AntCommand? {
-  match line.words().list() {
+  words = line.words().list()
+  match words {
     ["log"] => :log
     ["where"] => :survey(false)
     ["where", "all"] => :survey(true)
@@ -26,12 +28,8 @@ pub fn parse_ant(line: Str) -> AntCommand? {
     ["at", "0"] => :at(nest)
     ["at", only] => :at(try parse_offset(only))
     ["at", first, second] => :at((try parse_offset(first)).plus(try parse_offset(second)))
-    [direction, steps] => :run(try parse_run(direction, steps))
-    [joined] => {
-      split = try joined.bytes.find_where(byte => byte.is_digit())
-      :run(try parse_run(joined[..split], joined[split..]))
-    }
-    else => none
+    ["try", ..] => :preview(try parse_run(words[1..]))
+    else => :run(try parse_run(words))
   }
 }
 
@@ -47,7 +45,19 @@ pub fn parse_trickster(line: Str) -> TricksterCommand? {
   }
 }
 
-fn parse_run(direction: Str, steps: Str) -> Run? {
+// Such as "ne 4" or "ne4".
+fn parse_run(words: [Str]) -> Run? {
+  match words {
+    [direction, steps] => run_of(direction, steps)
+    [joined] => {
+      split = try joined.bytes.find_where(byte => byte.is_digit())
+      run_of(joined[..split], joined[split..])
+    }
+    else => none
+  }
+}
+
+fn run_of(direction: Str, steps: Str) -> Run? {
   Run { direction: try parse_direction(direction), steps: try Steps.of(try steps.to_int()) }
 }
 

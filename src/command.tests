@@ -6,6 +6,17 @@ test "every run can be typed in three ways" (run: Run) {
   expect parse_ant(" {run.direction.name}   {run.steps} ") == :run(run)
 }
 
+test "every run can be tried in the same three ways" (run: Run) {
+  expect parse_ant("try {run.direction.short} {run.steps}") == :preview(run)
+  expect parse_ant("try {run.direction.short}{run.steps}") == :preview(run)
+  expect parse_ant(" try  {run.direction.name}   {run.steps} ") == :preview(run)
+}
+
+test "nothing but a run can be tried" {
+  rest = each("", " ne", " 4", " ne 13", " ne 4 4", " log", " at 4e", " try ne 4", "ne 4", "ne4")
+  expect parse_ant("try{rest}") is none
+}
+
 test "a place can be typed as it's printed" (east: i8, north: i8) {
   expect parse_ant("at {at(east, north).label().lower_ascii()}") == :at(at(east, north))
 }
@@ -40,7 +51,7 @@ test "nonsense is refused" {
 }
 
 test "no text makes a parser panic" (text: Text) {
-  line = "{each("", "at ", "n", "move rock n ")}{text}"
+  line = "{each("", "at ", "n", "try ", "try n", "move rock n ")}{text}"
   _ = parse_ant(line)
   _ = parse_trickster(line)
 }

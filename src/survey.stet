@@ -2,6 +2,8 @@
 // it has no secret to give away.
 import ./belief { Belief }
 import ./chart { Landmark }
+import ./duel { sense }
+import ./grid { Run }
 import ./journal { Journal }
 import ./reckoning { Reckoning }
 import ./tracker { Possibility }
@@ -55,6 +57,24 @@ pub fn report(known: Journal, count: Reckoning, lists_all: Bool) -> List<Text> {
   })
 
   lines
+}
+
+// The answer to `try`. It goes by the starting map, less the landmarks that must have been moved.
+pub fn preview(known: Journal, run: Run) -> List<Text> {
+  Survey { candidates, moved } = Survey(known)
+  listed = candidates.first_items(shortlist_size)
+
+  var lines = List<Text>()
+  for index, candidate in listed {
+    stop = candidate.belief.after(run).position
+    charted = sense(known.chart, stop)
+      .filter(sighting => not (sighting.thing is :landmark(landmark) and moved.has(landmark)))
+    lines.push(
+      "{index + 1}. stops at {stop.label()}, where the map shows {journal.describe(charted)}"
+    )
+  }
+
+  lines + mention_rest(candidates.size - listed.size)
 }
 
 fn Candidate.label(self) -> Text {

@@ -2,7 +2,7 @@ import random
 import ./chart { Chart }
 import ./duel { Duel, Turn }
 import ./exhaustive
-import ./grid { Direction, Point, Stride, nest }
+import ./grid { Direction, Point, Steps, Stride, nest }
 import ./samples { at, played, random_trick, turn }
 
 fn surveyed(turns: [Turn]) -> Survey { Survey(played(turns).journal) }
@@ -177,4 +177,50 @@ test "moved landmarks are named in the legend's order" {
   ]
   expect reported(turns).filter(line => line.starts_with("The "))
     == ["The rock has been moved.", "The cactus has been moved."]
+}
+
+fn tried(turns: [Turn], direction: Direction, steps: Steps) -> List<Text> {
+  preview(played(turns).journal, Run { direction, steps })
+}
+
+test "try runs each candidate on its own legs, and says what is in range there" {
+  expect tried([turn(:south, 4)], :northeast, 3) == [
+    "1. stops at 6E 2S, where the map shows the rock (2S away)",
+    "2. stops at 3E 1S, where the map shows the rock (3E 3S away)",
+    "3. stops at 9E 3S, where the map shows the rock (3W 1S away)",
+  ]
+  expect tried([turn(:south, 4)], :north, 4)[0]
+    == "1. stops at 0, where the map shows the nest (right here)"
+  expect tried([turn(:east, 4, :legs(:stilts))], :northwest, 1)
+    == ["1. stops at 9E 3N, where the map shows the bush (3W 1N away)"]
+}
+
+test "try leaves out a landmark that must have been moved, even from where it was seen" {
+  turns = [turn(:west, 4), turn(:north, 1, :move(:cactus, :east, 1))]
+  expect surveyed(turns).moved == [Landmark.cactus]
+  expect tried(turns, :south, 1) == ["1. stops at 8W, where the map shows only sand"]
+}
+
+test "try goes by the starting map for a landmark that only may have been moved" {
+  expect tried([turn(:west, 3, :move(:cactus, :east, 3))], :west, 1) == [
+    "1. stops at 12W, where the map shows only sand",
+    "2. stops at 8W, where the map shows the cactus (right here)",
+  ]
+}
+
+test "try stops at nine, and mentions the rest" {
+  lines = tried([turn(:south, 7), turn(:south, 1), turn(:east, 1)], :south, 1)
+  expect lines.size == 10 and lines[9] == "And 18 more, which \"where all\" lists."
+}
+
+test "with no tricks, try foretells just what the log will say" (seed: u64) {
+  var rng = random.new(seed)
+  var game = Duel(Chart.scatter(edit rng), 8)
+  while game.journal.outcome() is none {
+    next = turn(Direction.all[rng.below(8)], rng.between(1, 4))
+    foretold = preview(game.journal, next.run)[0]
+    game.play(next)
+    sensed = journal.describe(game.journal.in_sight())
+    expect foretold == "1. stops at {game.position.label()}, where the map shows {sensed}"
+  }
 }
