@@ -8,7 +8,7 @@ import ./journal { Journal }
 import ./reckoning { Reckoning }
 import ./rehearsal
 import ./session { Level, Reply, Session }
-import ./survey
+import ./survey { Survey }
 import ./trickster
 
 pub type AsAnt { game: Duel, count: Reckoning, rng: random.Rng }
@@ -31,6 +31,7 @@ const commands: List<Text> = [
   "  assume stilts   count from your last run on as stilts, stumps or normal",
   "  at 4e 2s        move your count to a place of your choosing",
   "  where           show each place that you could be in (\"where all\" for more)",
+  "  pick 2          move your count to that place and those legs",
   "  try ne 4        see where a run would stop from each, without making it",
   "  log             list your runs and what you sensed",
   "  map, help, quit",
@@ -108,6 +109,11 @@ pub AsAnt is Session {
         return :said([refusal.message()])
       }
       :survey(lists_all) => return :said(survey.report(@game.journal, @count, lists_all))
+      :pick(number) => {
+        picked = Survey(@game.journal).numbered(number)
+          else return :said(["Pick one of the numbers that \"where\" lists."])
+        @count.adopt(picked.belief)
+      }
       :preview(run) => return :said(survey.preview(@game.journal, run))
       :log => return :said(log(@game.journal))
     }

@@ -84,6 +84,29 @@ test "where and try change nothing" {
   expect side.game == start.game and side.count == start.count
 }
 
+test "pick gives the count just those legs, though others fit the last run" {
+  start = resumed([turn(:south, 4), turn(:north, 4)])
+  var side = copy start
+  expect side.respond("pick 3") == :changed
+  expect side.screen().has("You believe you're at 0, on stilts.")
+  expect side.game == start.game and side.count.trail == start.count.trail
+}
+
+test "assume undoes a pick" {
+  start = resumed([turn(:south, 7), turn(:south, 1), turn(:east, 1)])
+  var side = copy start
+  expect side.respond("pick {each(2..=27)}") == :changed and side.count != start.count
+  expect side.respond("assume normal") == :changed and side.count == start.count
+}
+
+test "a pick of anything that isn't on the list is refused, and changes nothing" {
+  start = resumed([turn(:south, 4)])
+  var side = copy start
+  rest = each("", " 0", " 4", " -1", " x", " 1 2", " -9223372036854775808", " 9223372036854775807")
+  expect side.respond("pick{rest}") == :said(["Pick one of the numbers that \"where\" lists."])
+  expect side.game == start.game and side.count == start.count
+}
+
 test "the log lists each run and what was sensed" {
   var side = resumed([turn(:west, 3, :legs(:stilts)), turn(:north, 9)])
   expect side.respond("log")
@@ -93,7 +116,7 @@ test "the log lists each run and what was sensed" {
 test "a trick that isn't sensed changes nothing that the player is shown" {
   secret = each(Trick.legs(:stilts), :legs(:stumps), :move(:bush, :north, 4))
   var tricked = resumed([turn(:south, 4, secret)]), plain = resumed([turn(:south, 4)])
-  line = each("log", "where", "try n 2", "trust bush", "assume stilts", "at 4e", "n 99")
+  line = each("log", "where", "try n 2", "pick 2", "trust bush", "assume stilts", "at 4e", "n 99")
   expect tricked.respond(line) == plain.respond(line)
   expect tricked.screen() == plain.screen()
   expect tricked.prompt() == plain.prompt() and tricked.help() == plain.help()
@@ -112,7 +135,8 @@ test "unsensed tricks stay secret to the last run, even once the budget is spent
   var tricked = far_south(secrets), plain = far_south([none, none, none])
   while not plain.is_over() {
     for line in [
-      "log", "where all", "try n 12", "trust bush", "assume stilts", "at 4e", "n 99", "", "se 3",
+      "log", "where all", "try n 12", "pick 11", "trust bush", "assume stilts", "at 4e", "n 99", "",
+      "se 3",
     ] {
       expect tricked.screen() == plain.screen()
       expect tricked.prompt() == plain.prompt() and tricked.help() == plain.help()
@@ -134,7 +158,7 @@ fn watch(edit side: AsAnt, line: Str, edit runs: List<Seen>) {
 }
 
 // A wise run is the computer's. Those keep a game near the things that correct the count.
-type Move = wise_run | run(Run) | trust_all | assume(Stride) | at(Direction, u8)
+type Move = wise_run | run(Run) | trust_all | assume(Stride) | at(Direction, u8) | pick(u8)
 
 fn Move.lines(self, known: Journal) -> List<Text> {
   match self {
@@ -143,6 +167,7 @@ fn Move.lines(self, known: Journal) -> List<Text> {
     :trust_all => Landmark.all.map(landmark => "trust {landmark.name}")
     :assume(stride) => ["assume {stride.name}"]
     :at(direction, cells) => ["at {cells}{direction.short}"]
+    :pick(number) => ["pick {number % 4}"]
   }
 }
 

@@ -9,6 +9,7 @@ pub type AntCommand =
   | assume(Stride)
   | at(Point)
   | survey(lists_all: Bool)
+  | pick(number: Int?)  // none if anything but a number follows
   | preview(Run)
   | log
 
@@ -28,6 +29,8 @@ pub fn parse_ant(line: Str) -> AntCommand? {
     ["at", "0"] => :at(nest)
     ["at", only] => :at(try parse_offset(only))
     ["at", first, second] => :at((try parse_offset(first)).plus(try parse_offset(second)))
+    ["pick", number] => :pick(number.to_int())
+    ["pick", ..] => :pick(none)
     ["try", ..] => :preview(try parse_run(words[1..]))
     else => :run(try parse_run(words))
   }

@@ -32,6 +32,13 @@ test "where can only be followed by all" {
   expect parse_ant(each("where now", "where 2", "where all all", "whereall", "where4")) is none
 }
 
+test "a pick is a pick, whatever follows it" {
+  expect parse_ant(" pick  12") == :pick(12)
+  expect parse_ant(each("pick", "pick x", "pick 1 2", "pick 1.0", "pick 99999999999999999999"))
+    == :pick(none)
+  expect parse_ant(each("pick2", "picks 2")) is none
+}
+
 test "the trickster's commands" {
   expect parse_trickster(each("p", "pass")) == :pass
   expect parse_trickster("stumps") == :play(:legs(:stumps))
@@ -51,7 +58,7 @@ test "nonsense is refused" {
 }
 
 test "no text makes a parser panic" (text: Text) {
-  line = "{each("", "at ", "n", "try ", "try n", "move rock n ")}{text}"
+  line = "{each("", "at ", "n", "pick ", "try ", "try n", "move rock n ")}{text}"
   _ = parse_ant(line)
   _ = parse_trickster(line)
 }

@@ -35,6 +35,9 @@ pub fn Reckoning.assume(edit self, stride: Stride, journal: Journal) {
   @belief = Belief { position, stride }
 }
 
+// Takes this place and these legs as they are, even if another stride would fit the last run.
+pub fn Reckoning.adopt(edit self, belief: Belief) { @belief = belief }
+
 // Why the player's correction isn't made.
 pub type Refusal = not_in_sight(Landmark) | ruled_out(smelled: Thing, certain: Point)
 

@@ -37,6 +37,11 @@ fn rank(ways: [Possibility]) -> List<Candidate> {
   })
 }
 
+// The candidate that the player means by this number, if any. They're numbered from 1.
+pub fn Survey.numbered(self, number: Int?) -> Candidate? {
+  if number is some(typed) and typed >= 1 { @candidates.get(typed - 1) } else { none }
+}
+
 // How many candidates are listed, unless the player asks for them all.
 const shortlist_size = 9
 
