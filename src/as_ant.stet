@@ -88,6 +88,20 @@ pub AsAnt is Session {
           and not (@game.journal.has_smell() and @game.has_moved(landmark)))
     }
 
+    // `where` and `try` change nothing.
+    claim if command.parse_ant(line) is some(:survey(_) | :preview(_)) { identical(self, old self) }
+
+    // Any number on the list can be picked, and no other. It only changes the count.
+    claim if command.parse_ant(line) is some(:pick(typed)) {
+      candidates = Survey(@game.journal).candidates
+      identical(@rng, old @rng)
+        and if typed is some(number) and 1 <= number <= candidates.size {
+          result is :changed and @count.belief == candidates[number - 1].belief
+        } else {
+          result is :said(_)
+        }
+    }
+
     // A mistyped line is refused. No refusal touches the game, the count or the trickster's luck.
     claim if command.parse_ant(line) is none { result is :said(_) }
     claim if result is :said(_) { identical(self, old self) }

@@ -27,6 +27,16 @@ pub fn Entry.reaches(self, thing: Thing) -> Bool {
   @sightings.any(sighting => sighting.thing == thing and sighting.is_in_reach())
 }
 
+// Whether all that was smelled on this stop is where the map shows it, as seen from `position`.
+pub spec fn Entry.smells_allow(self, position: Point, chart: Chart) -> Bool {
+  every thing: Thing {
+    if thing is not :landmark(_) and @offset_of(thing) is some(offset) {
+      position.east + offset.east == chart.place(thing).east
+        and position.north + offset.north == chart.place(thing).north
+    }
+  }
+}
+
 pub data Journal { chart: Chart, runs_allowed: Size, entries: List<Entry> = [] }
 
 pub fn Journal.runs_left(self) -> Int { @runs_allowed - @entries.size }
@@ -57,6 +67,12 @@ pub fn Journal.in_sight(self) -> [Sighting] {
 // Whether that includes the nest or a crumb's spot.
 pub spec fn Journal.has_smell(self) -> Bool {
   @in_sight().any(sighting => sighting.thing is :nest | :crumb(_))
+}
+
+// Whether the ant could be here now, for all that it smells.
+pub spec fn Journal.smells_allow(self, position: Point) -> Bool {
+  last = @entries.last() else return true
+  last.smells_allow(position, @chart)
 }
 
 // The sand warms by a degree with each run. This is about the most that a real desert ant can bear.

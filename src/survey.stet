@@ -19,14 +19,56 @@ pub data Survey {
 
 // The tracker only supposes a move that the ant's senses call for, so its ways waste no trick.
 pub fn Survey.new(known: Journal) -> Survey {
+  // No place is offered that a smell rules out.
+  claim every candidate in result.candidates { known.smells_allow(candidate.belief.position) }
+
   ways = tracker.track(known).map(guess => guess.possibility)
   moved = Landmark.all.filter(each => ways.all(way => way.landmarks[Int(each)] != :as_charted))
   Survey { candidates: rank(ways), moved }
 }
 
+spec fn ends_in(way: Possibility, belief: Belief) -> Bool {
+  way.position == belief.position and way.stride == belief.stride
+}
+
+// Fewest tricks first, then north to south, then west to east, then stumps, normal legs, stilts.
+spec fn is_ahead_of(one: Candidate, other: Candidate) -> Bool {
+  (here, there) = (one.belief.position, other.belief.position)
+  if one.tricks != other.tricks { return one.tricks < other.tricks }
+  if here.north != there.north { return here.north > there.north }
+  if here.east != there.east { return here.east < there.east }
+  (one.belief.stride, other.belief.stride) is (:stumps, :normal | :stilts) | (:normal, :stilts)
+}
+
 fn rank(ways: [Possibility]) -> List<Candidate> {
+  // Each candidate is the end of some way, with that way's tricks.
+  claim every candidate in result {
+    ways.any(way => ends_in(way, candidate.belief) and candidate.tricks == budget - way.tricks_left)
+  }
+
+  // No way's end is left out, or is said to need more tricks than that way does.
+  claim every way in ways {
+    result.any(each => ends_in(way, each.belief) and each.tricks <= budget - way.tricks_left)
+  }
+
+  // None comes twice, and they're in order.
+  claim every later in 0..result.size {
+    every earlier in 0..later {
+      result[earlier].belief != result[later].belief and is_ahead_of(result[earlier], result[later])
+    }
+  }
+
   var fewest = Map<Belief, Int>()
-  for way in ways {
+  for index, way in ways {
+    invariant every belief, tricks in fewest {
+      ways.any(each => ends_in(each, belief) and tricks == budget - each.tricks_left)
+    }
+
+    invariant every done in ways[..index] {
+      fewest.get(Belief { position: done.position, stride: done.stride }) is some(tricks)
+        and tricks <= budget - done.tricks_left
+    }
+
     tricks = budget - way.tricks_left
     edit least = fewest.get_or_insert(Belief { position: way.position, stride: way.stride }, tricks)
     least = min(least, tricks)

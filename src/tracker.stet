@@ -50,6 +50,8 @@ const odds_of_one_destination = 0.15
 
 // Everything that fits the journal, likeliest first.
 pub fn track(journal: Journal) -> List<Guess> {
+  claim every guess in result { journal.smells_allow(guess.possibility.position) }
+
   var course = Course {}, chances = Map<Possibility, F64>()
   follow(Guess { possibility: Possibility {}, chance: 1.0 }, journal, edit course, edit chances)
 
@@ -102,6 +104,15 @@ fn follow(
   edit course: Course,
   edit chances: Map<Possibility, F64>,
 ) {
+  proved require if course.stops.size >= journal.entries.size {
+    journal.smells_allow(guess.possibility.position)
+  }
+
+  proved require every possibility, _ in chances { journal.smells_allow(possibility.position) }
+
+  claim every possibility, _ in chances { journal.smells_allow(possibility.position) }
+  claim course.stops.size == old course.stops.size
+
   turn = course.stops.size
   entry = journal.entries.get(turn) else {
     if course.has_turns_for(guess.possibility, journal) {
@@ -173,6 +184,8 @@ type RuledOut {}
 
 // Supposes whatever moves it takes for the ant to have sensed just this from here.
 fn Guess.explain(edit self, chart: Chart, entry: Entry) {
+  claim if succeeds { entry.smells_allow(@possibility.position, chart) }
+
   position = @possibility.position
   for thing in things {
     charted = chart.place(thing)
