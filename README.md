@@ -26,7 +26,7 @@ This is the ending after `e 4`, `se 1`, `w 12` and `quit`, with `--role ant --se
 
 ## Working out where you could be
 
-As the ant, you have three commands that do the tracking for you. They take no time, and only use your map, your runs and what you've sensed.
+As the ant, you have three commands that do the tracking for you. They cost no run, and only use your map, your runs and what you've sensed.
 
 - `where` lists each place and legs that legal tricks could have led to, with the fewest tricks that it needs, and draws those places as `?` on your map. It stops at nine, and `where all` doesn't. It also names the landmarks that must have been moved.
 - `pick 2` gives your count the place and legs of number 2. It's a correction like `at`, so `assume` undoes it.
@@ -65,7 +65,7 @@ This is `--role ant --seed 182`, shortened, with `>` before what's typed:
 - **The secret.** If a human ant has typed and sensed the same in two games on the same map and level, it gets the same screens, prompts, help and replies, those to `where`, `pick` and `try` included, whatever tricks were played or are left. It can't move once it has been given the ending. That every run takes half a second, which hides the computer's thinking, is only tested.
 - **Your moves.** Until the game ends, the run or the allowed trick that you type is the one that's recorded, and a pass records no trick. That's proved from the text for every move in the forms `ne 4`, `stilts`, `move rock ne 3`, `pass` and `p`. Reading other spellings, and telling that a line is mistyped, are only tested.
 - **The smell.** While a human ant smells the nest or a crumb's spot, its count is where it really is, whatever it has typed. An `at` is refused just when the ant has such a smell and is really somewhere else. A `trust` is refused just when the landmark is out of sight, or the ant has such a smell and the landmark has been moved. Reading those two commands is only tested, and so is what's printed: the certain place, the count, the refusal and "It has been moved!"
-- **`where`, `pick` and `try`.** `where` and `try` change nothing. A `pick` is accepted just when its number is on the whole list. It gives the count exactly that place and those legs, and changes nothing else. Ranking the ways that the tracker finds gives each place and legs once, in order, with the fewest tricks of any of its ways, and nothing else. No place on the list is one that a smell rules out. That the tracker finds just the right ways is only tested, and so are the moved landmarks, reading the three commands and what they print.
+- **`where`, `pick` and `try`.** `where` and `try` change nothing. A `pick` is accepted just when its number is on the whole list. It gives the count exactly that place and those legs, and changes nothing else. Given the ways that the ant could have come, the list has each of their places and legs once, in order, with the fewest tricks of any way that ends so, and has nothing else. No place on the list is one that a smell rules out. Finding those ways and handing them over is only tested, and so are the moved landmarks, reading the three commands and what they print.
 - **Refusals.** A trick or a line that's refused leaves the game as it was, and a human ant's count too.
 - **The winner.** The ant wins just when it has really stopped within a cell of every crumb, and is now within a cell of the nest. Otherwise the heat wins, on the last run and no sooner. The ending says "You win!" just when your side has won. Its other words are only tested. It only comes once the game is over or you've left, and what counts as leaving (`quit`, or the end of the input) is only tested.
 - **The ending's paths.** What the ant believed as it set off on each run is kept, and never rewritten. The ending works out each run's true start and stop, and its believed ones from the beliefs that it's handed. Handing it those, and printing the table and the picture, are only tested.
