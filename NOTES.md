@@ -1,7 +1,7 @@
 # Notes
 
 ## Open questions
-None.
+- Should `back` take back a run that had a trick? For now it's refused. The ticket for `back` doesn't mention tricks, and none of its cases takes one back. Giving the trick back would strike it from the record and the budget, against SPEC.md and rule 2. Keeping it spent would break rule 12. To allow it, rule 2 and SPEC.md would need an exception for a run that's taken back.
 
 ## Rules that must always hold
 1. The ant is always exactly where its steps and the strides in force have taken it.
@@ -15,6 +15,8 @@ None.
 9. `where all` always has the place and legs that I really have, and never a possibility that no legal tricks could have led to. Each line's tricks are exactly the fewest, and a landmark that's said to have been moved really has been.
 10. `where`, `pick` and `try` tell me nothing that doesn't follow from my map, my runs and what I've sensed.
 11. `where` and `try` change nothing, and `pick` changes only my count.
+12. Once a run has been taken back, the game goes on just as it would have from the earlier prompt.
+13. A `back` that's refused changes nothing.
 
 ## Other rules
 - The trickster sees everything, including the coming run. So "tracking possible positions" means, for either computer player, the places that the ant could be in for all that the ant knows.
@@ -39,5 +41,6 @@ None.
 - The computer ant only announces a detour to a landmark that it expects to see, where it now thinks that landmark is.
 - Giving the ant its normal legs back costs a trick. Giving it the legs that it already has is refused.
 - A human ant's run takes half a second, so that the wait doesn't show whether there are tricks left. It takes longer only if the computer is still thinking, as it might be on a slow machine.
+- The trickster's `back` takes back the last run just when it was a pass and the game isn't over. So it goes no further than the prompt after the latest trick. Any other `back` gets `No run can be taken back.`, and `back` with anything after it is mistyped.
 - An empty line only passes once the trickster has no tricks left.
 - `quit`, or the end of the input, reveals the game so far and exits with 0.
