@@ -17,13 +17,18 @@ import ./trick { Trick, max_shift }
 pub type AsTrickster {
   game: Duel,
   trail: List<Belief>,  // the ant's best guess at the start of each run
+  history: List<Duel>,  // the game as it stood before each run
 }
   // The ending has a belief to show for every run.
   claim @trail.size == @game.turns.size
+  // Each game in the history is this one, without its later turns.
+  claim @history.size == @game.turns.size
+  claim every index, earlier in @history { earlier.turns == @game.turns[..index] }
 
 pub fn AsTrickster.new(seed: Int, level: Level) -> AsTrickster {
   var rng = random.new(seed)
-  AsTrickster { game: rehearsal.winnable_game(level.spare_for_computer, edit rng), trail: [] }
+  game = rehearsal.winnable_game(level.spare_for_computer, edit rng)
+  AsTrickster { game, trail: [], history: [] }
 }
 
 fn AsTrickster.take_turn(edit self, trick: Trick?) {
@@ -35,8 +40,22 @@ fn AsTrickster.take_turn(edit self, trick: Trick?) {
   claim if fails { identical(self, old self) }
 
   plan = ant.plan(@game.journal)
+  earlier = copy @game
   @game.play(Turn { trick, run: plan.run })
   @trail.push(plan.belief)
+  @history.push(earlier)
+}
+
+// A trick stays on the record and counts against the budget, so only a pass can be taken back.
+fn AsTrickster.can_take_back(self) -> Bool {
+  not @is_over() and @game.turns.last() is some(turn) and turn.trick is none
+}
+
+fn AsTrickster.take_back(edit self) -> Reply {
+  if not @can_take_back() { return :said(["No run can be taken back."]) }
+  @game = @history.pop() else panic("the history has a game for every run")
+  _ = @trail.pop()
+  :changed
 }
 
 const commands: List<Text> = [
@@ -45,6 +64,7 @@ const commands: List<Text> = [
   "  pass, or p                let the ant run",
   "  stilts, stumps, normal    change its legs before it runs",
   "  move rock ne 3            move a landmark 3 cells (n ne e se s sw w nw)",
+  "  back                      take back the ant's last run",
   "  map, help, quit",
 ]
 
@@ -76,20 +96,22 @@ pub AsTrickster is Session {
   }
 
   fn respond(edit self, line: Str) -> Reply {
-    // Whatever is typed, any run that follows is the one that the ant chose from its journal.
-    claim if result is :changed {
-      @game.turns.size == old @game.turns.size + 1
-        and @game.turns[@game.turns.size - 1].run == ant.plan(old @game.journal).run
-    } else {
-      identical(self, old self)
-    }
-
-    // What the ant believed as it set off is kept for the ending, and is never rewritten.
-    claim if result is :changed { @trail == old @trail + [ant.plan(old @game.journal).belief] }
-
     spec order = command.parse_trickster(line)
     spec was_on = not (old self).is_over()
     spec run = ant.plan(old @game.journal).run
+
+    // Whatever is typed, any run that follows is the one that the ant chose from its journal.
+    claim if result is :changed and order != :back {
+      @game.turns.size == old @game.turns.size + 1 and @game.turns[@game.turns.size - 1].run == run
+    }
+
+    // What the ant believed as it set off is kept for the ending, and is never rewritten.
+    claim if result is :changed and order != :back {
+      @trail == old @trail + [ant.plan(old @game.journal).belief]
+    }
+
+    // A line that's refused changes nothing, and that includes a `back`.
+    claim if result is not :changed { identical(self, old self) }
 
     // The trick that's typed is the one that's recorded, and it's only refused if the rules say so.
     claim if order is some(:play(trick)) {
@@ -100,11 +122,22 @@ pub AsTrickster is Session {
       }
     }
 
-    // A pass records no trick, and any other line is refused.
+    // A pass records no trick, and any other line but `back` is refused.
     spec is_pass = order == :pass or (line.is_empty() and old @game.tricks_left == 0)
-    claim if order is not some(:play(_)) {
+    claim if order is not some(:play(_) | :back) {
       if was_on and is_pass {
         @game.turns == old @game.turns + [Turn { trick: none, run }]
+      } else {
+        result is :said(_)
+      }
+    }
+
+    // Until the game ends, `back` takes back a pass and its belief, and never any other turn.
+    claim if order == :back {
+      if was_on and (old @game.turns).last() is some(turn) and turn.trick is none {
+        result is :changed
+          and @game.turns + [turn] == old @game.turns
+          and @trail == (old @trail)[..@game.turns.size]
       } else {
         result is :said(_)
       }
@@ -113,6 +146,7 @@ pub AsTrickster is Session {
     trick: Trick? = match command.parse_trickster(line) {
       some(:play(chosen)) => chosen
       some(:pass) => none
+      some(:back) => return @take_back()
       none if line.is_empty() and @game.tricks_left == 0 => none
       none => return :said([hint])
     }

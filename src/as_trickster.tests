@@ -3,7 +3,7 @@ import ./trickster
 import ./witness { Seen }
 
 fn resumed_after(first: Turn) -> AsTrickster {
-  AsTrickster { game: played([first]), trail: [Belief {}] }
+  AsTrickster { game: played([first]), trail: [Belief {}], history: [played([])] }
 }
 
 test "ants that have sensed the same make the same run, wherever they really are" {
@@ -21,6 +21,42 @@ test "refusals are explained, and Enter only passes once the tricks are spent" {
   for line in ["stilts", "move rock n 2", "stumps"] { expect side.respond(line) == :changed }
   expect side.respond("normal") == :said(["You have no tricks left."])
   expect side.respond("") == :changed
+}
+
+const no_way_back: Reply = :said(["No run can be taken back."])
+
+test "back undoes one pass after another, and is refused before the first" {
+  var side = AsTrickster(3, each(Level.all)), prompts = List<AsTrickster>()
+  for _ in 0..4 {
+    prompts.push(side)
+    expect side.respond("p") == :changed
+    expect side.respond(each("back 2", "normal")) is :said(_)
+  }
+
+  for earlier in reverse prompts {
+    expect side.respond("back") == :changed
+    expect side == earlier
+  }
+
+  expect side.respond("back") == no_way_back
+  expect side == prompts[0]
+}
+
+test "back stops at the latest trick, which stays spent and on the record" {
+  var side = AsTrickster(3, :fair)
+  for line in ["p", each("stilts", "move rock n 2")] { expect side.respond(line) == :changed }
+  tricked = copy side
+  for line in ["p", "back"] { expect side.respond(line) == :changed }
+  expect side.respond("back") == no_way_back
+  expect side == tricked and side.game.tricks_left == 2
+}
+
+test "the run that ends the game can't be taken back" {
+  var side = AsTrickster(1, :fair)
+  while not side.is_over() { expect side.respond("p") == :changed }
+  finished = copy side
+  expect side.respond("back") == no_way_back
+  expect side == finished
 }
 
 test "each preview comes true" {

@@ -13,7 +13,7 @@ pub type AntCommand =
   | preview(Run)
   | log
 
-pub type TricksterCommand = pass | play(Trick)
+pub type TricksterCommand = pass | play(Trick) | back
 
 // No game is long enough for the ant to get further from the nest than this.
 type Distance = Int where 0 <= it <= 999
@@ -39,6 +39,7 @@ pub fn parse_ant(line: Str) -> AntCommand? {
 pub fn parse_trickster(line: Str) -> TricksterCommand? {
   match line.words().list() {
     ["pass"] | ["p"] => :pass
+    ["back"] => :back
     [name] => :play(:legs(try Stride.from_name(name)))
     ["move", name, direction, cells] => {
       shift = try Shift.of(try cells.to_int())

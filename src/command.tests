@@ -46,6 +46,12 @@ test "the trickster's commands" {
     == :play(:move(:twig, :northwest, 6))
 }
 
+test "back is the trickster's alone, and nothing can follow it" {
+  expect parse_trickster(each("back", " back ")) == :back
+  expect parse_trickster(each("back 2", "back back", "back p", "back2", "b")) is none
+  expect parse_ant("back") is none
+}
+
 test "numbers out of range are refused" {
   expect parse_ant(each("n 0", "n 13", "n -1", "n 99999999999999999999", "at 1000e")) is none
   expect parse_ant("at -9223372036854775808w") is none
