@@ -106,3 +106,33 @@ test "passing never wins, even where the first map drawn is too hard for the ant
   while not side.is_over() { expect side.respond("pass") == :changed }
   expect side.ending().join("\n").ends_with("The ant wins.")
 }
+
+fn shown(side: AsTrickster) -> List<Text> { side.screen() + [side.prompt()] + side.ending() }
+
+// The model keeps the lines that still count, and types them into a game that's never seen `back`.
+test "a game with backs is the game without the runs that were taken back" {
+  seed = each(0..8)
+  start = AsTrickster(seed, Level.all[seed % 3])
+  lines: List<Text> = ["p", "pass", "", "back", "back", "back", "back 2", "stilts", "move t s 2"]
+  var side = copy start, kept = List<Text>(), rng = random.new(seed)
+  for _ in 0..30 {
+    if side.is_over() { break }
+    line = lines[rng.below(lines.size)]
+    reply = side.respond(line)
+    if line != "back" {
+      if reply == :changed { kept.push(line) }
+      continue
+    }
+
+    if kept.last() is some("p" | "pass" | "") {
+      expect reply == :changed
+      _ = kept.pop()
+    } else {
+      expect reply == no_way_back
+    }
+
+    var plain = copy start
+    for typed in kept { expect plain.respond(typed) == :changed }
+    expect side == plain and shown(side) == shown(plain)
+  }
+}
