@@ -143,6 +143,24 @@ pub AsTrickster is Session {
       }
     }
 
+    // Each run keeps the game as it stood, and `back` returns to the last one that was kept.
+    claim if result is :changed {
+      if order == :back {
+        identical(@history + [@game], old @history)
+      } else {
+        identical(@history, old @history + [old @game])
+      }
+    }
+
+    // Whatever is typed, no trick is given back or struck from the record.
+    claim @game.tricks_left <= old @game.tricks_left
+    claim every index, turn in old @game.turns {
+      if turn.trick is not none { index < @game.turns.size and @game.turns[index] == turn }
+    }
+
+    // A game that's over stays as it ended.
+    claim if not was_on { identical(self, old self) }
+
     trick: Trick? = match command.parse_trickster(line) {
       some(:play(chosen)) => chosen
       some(:pass) => none
@@ -172,6 +190,20 @@ pub AsTrickster is Session {
 
     lines
   }
+}
+
+// After a pass that doesn't end the game, `back` leaves everything just as it was before the pass.
+// That includes the history, so this covers each further `back` too.
+// This is only here to be proved, and nothing calls it.
+pub fn back_undoes_a_pass(edit side: AsTrickster, pass: Str, back: Str) -> Bool fails nothing {
+  require command.parse_trickster(pass) == :pass or pass.is_empty()
+  require command.parse_trickster(back) == :back
+
+  claim result
+
+  earlier = copy side
+  if side.respond(pass) is not :changed or side.is_over() { return true }
+  side.respond(back) is :changed and side == earlier
 }
 
 // Only the ant's likeliest positions are shown.

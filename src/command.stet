@@ -93,3 +93,4 @@ pub proof fn reads_each_trick(trick: Trick) {
 }
 
 claim parse_trickster("pass") == :pass and parse_trickster("p") == :pass
+claim parse_trickster("back") == :back
