@@ -11,6 +11,8 @@ A navigation duel for the terminal. A desert ant has to gather three crumbs and 
 
 The game begins by printing its rules and commands. As the ant, type a run such as `ne 4`. Long runs save time, but on the wrong legs they leave you far from where you think you are, so stop by a landmark now and then, and `trust rock` if you believe it. While you smell the nest or a crumb's spot, your place is certain, and the game keeps your count there. As the trickster, you see each run coming, and answer with `pass`, `stilts`, `stumps`, `normal` or `move rock ne 3`.
 
+If you pass once too often as the trickster, `back` takes back the ant's last run and returns you to the prompt before it. Type it again to go further back. A trick is spent for good, so a run that had one can't be taken back, and nor can any run before it. The ending is final, and leaves out the runs that were taken back.
+
 A fresh seed is printed first, so that a game that's cut off can be played again. Replaying it in a second copy, with the same runs, shows the tricks, and the game doesn't guard against that.
 
 This is the ending after `e 4`, `se 1`, `w 12` and `quit`, with `--role ant --seed 5`, shortened:
@@ -66,9 +68,10 @@ This is `--role ant --seed 182`, shortened, with `>` before what's typed:
 - **Your moves.** Until the game ends, the run or the allowed trick that you type is the one that's recorded, and a pass records no trick. That's proved from the text for every move in the forms `ne 4`, `stilts`, `move rock ne 3`, `pass` and `p`. Reading other spellings, and telling that a line is mistyped, are only tested.
 - **The smell.** While a human ant smells the nest or a crumb's spot, its count is where it really is, whatever it has typed. An `at` is refused just when the ant has such a smell and is really somewhere else. A `trust` is refused just when the landmark is out of sight, or the ant has such a smell and the landmark has been moved. Reading those two commands is only tested, and so is what's printed: the certain place, the count, the refusal and "It has been moved!"
 - **`where`, `pick` and `try`.** `where` and `try` change nothing. A `pick` is accepted just when its number is on the whole list. It gives the count exactly that place and those legs, and changes nothing else. Given the ways that the ant could have come, the list has each of their places and legs once, in order, with the fewest tricks of any way that ends so, and has nothing else. No place on the list is one that a smell rules out. Finding those ways and handing them over is only tested, and so are the moved landmarks, reading the three commands and what they print.
+- **`back`.** It's accepted just when the last run was a pass and the game isn't over. It then leaves the game, and the beliefs kept for the ending, exactly as they were before that pass. Nothing that the trickster types gives a trick back, strikes one from the record, or changes a game that's over. Printing the earlier screen and the refusal, and reading anything but plain `back`, are only tested.
 - **Refusals.** A trick or a line that's refused leaves the game as it was, and a human ant's count too.
 - **The winner.** The ant wins just when it has really stopped within a cell of every crumb, and is now within a cell of the nest. Otherwise the heat wins, on the last run and no sooner. The ending says "You win!" just when your side has won. Its other words are only tested. It only comes once the game is over or you've left, and what counts as leaving (`quit`, or the end of the input) is only tested.
-- **The ending's paths.** What the ant believed as it set off on each run is kept, and never rewritten. The ending works out each run's true start and stop, and its believed ones from the beliefs that it's handed. Handing it those, and printing the table and the picture, are only tested.
+- **The ending's paths.** What the ant believed as it set off on each run is kept, and never rewritten. It's only dropped when that run is taken back. The ending works out each run's true start and stop, and its believed ones from the beliefs that it's handed. Handing it those, and printing the table and the picture, are only tested.
 
 The proofs don't rule out a crash or an endless loop. `stet prove --list-claims` lists the claims.
 
