@@ -60,18 +60,21 @@ This is `--role ant --seed 182`, shortened, with `>` before what's typed:
 
 ## What's proved
 
-- **The position.** The ant's true position is exactly the sum of its runs, each at the stride that was in force. The tables of directions and stride lengths are only tested.
-- **The tricks.** Every trick is recorded when it's played, and the tricks recorded and the tricks left add up to the budget. Only a recorded trick changes the stride or moves a landmark. A landmark moves at most once, and crumbs never move. Until the game ends, a trick is refused only if it would be the fourth, give the ant the legs that it has, or move a landmark again.
-- **The senses.** A turn adds nothing to the ant's journal but its run and the things in range of where it stopped: all of them, in a fixed order, at their true offsets from it. The ranges are only tested.
-- **The computer ant.** Each of its runs is worked out from that journal alone, which also has the starting map and the time limit.
-- **The secret.** If a human ant has typed and sensed the same in two games on the same map and level, it gets the same screens, prompts, help and replies, those to `where`, `pick` and `try` included, whatever tricks were played or are left. It can't move once it has been given the ending. That every run takes half a second, which hides the computer's thinking, is only tested.
-- **Your moves.** Until the game ends, the run or the allowed trick that you type is the one that's recorded, and a pass records no trick. That's proved from the text for every move in the forms `ne 4`, `stilts`, `move rock ne 3`, `pass` and `p`. Reading other spellings, and telling that a line is mistyped, are only tested.
-- **The smell.** While a human ant smells the nest or a crumb's spot, its count is where it really is, whatever it has typed. An `at` is refused just when the ant has such a smell and is really somewhere else. A `trust` is refused just when the landmark is out of sight, or the ant has such a smell and the landmark has been moved. Reading those two commands is only tested, and so is what's printed: the certain place, the count, the refusal and "It has been moved!"
-- **`where`, `pick` and `try`.** `where` and `try` change nothing. A `pick` is accepted just when its number is on the whole list. It gives the count exactly that place and those legs, and changes nothing else. Given the ways that the ant could have come, the list has each of their places and legs once, in order, with the fewest tricks of any way that ends so, and has nothing else. No place on the list is one that a smell rules out. Finding those ways and handing them over is only tested, and so are the moved landmarks, reading the three commands and what they print.
-- **`back`.** It's accepted just when the last run was a pass and the game isn't over. It then leaves the game, and the beliefs kept for the ending, exactly as they were before that pass. Nothing that the trickster types gives a trick back, strikes one from the record, or changes a game that's over. Printing the earlier screen and the refusal, and reading anything but plain `back`, are only tested.
-- **Refusals.** A trick or a line that's refused leaves the game as it was, and a human ant's count too.
-- **The winner.** The ant wins just when it has really stopped within a cell of every crumb, and is now within a cell of the nest. Otherwise the heat wins, on the last run and no sooner. The ending says "You win!" just when your side has won. Its other words are only tested. It only comes once the game is over or you've left, and what counts as leaving (`quit`, or the end of the input) is only tested.
-- **The ending's paths.** What the ant believed as it set off on each run is kept, and never rewritten. It's only dropped when that run is taken back. The ending works out each run's true start and stop, and its believed ones from the beliefs that it's handed. Handing it those, and printing the table and the picture, are only tested.
+The proofs are about the game's own record of what happened. They don't cover reading what you type or printing the screen, except where a rule below says so. Nor do they check the game's numbers: the directions, the stride lengths, how far the ant senses and how many runs the heat allows. All of that is only tested.
+
+- **The position.** The ant's true position is exactly the sum of its runs, each at the stride that was in force.
+- **The tricks.** Every trick is recorded when it's played, and counts against the budget of three. Only a recorded trick changes the stride or moves a landmark, and crumbs never move. Until the game ends, a trick is refused just when it would be the fourth, give the ant the legs that it has, or move a landmark again.
+- **The senses.** After a run, the ant senses everything in range, at its true distance and direction, and learns nothing else.
+- **The computer ant.** It chooses each run only from its starting map, the time limit, its own runs and what it has sensed.
+- **The secret.** When you're the ant, two games with the same map and time limit show you the same text until the ending, as long as you type and sense the same in both. So no screen or reply gives a trick away. You can't move once you've seen the ending. The half-second wait that hides the computer's thinking is only tested, and a slow or busy machine can overrun it.
+- **Your moves.** Until the game ends, the run or the allowed trick that you type is the one that's recorded, and a pass records no trick. This includes reading moves in the forms `ne 4`, `stilts`, `move rock ne 3`, `pass` and `p`.
+- **Refusals.** A line that's refused changes neither the game nor your count.
+- **The smell.** While you smell the nest or a crumb's spot, your count is where you really are. An `at` is refused just when you have such a smell and are really somewhere else. A `trust` is refused just when the landmark is out of sight, or you have such a smell and the landmark has been moved.
+- **The list in `where`.** The game first searches for the ways that you could have come, and that search is only tested. The list then has each place and legs that it found, once, in order, with the fewest tricks that it found for them. While you smell the nest or a crumb's spot, no place but your true one is listed.
+- **`where`, `pick` and `try`.** `where` and `try` change nothing. A `pick` is accepted just when its number is on the whole list. It gives your count that place and those legs, and changes nothing else.
+- **`back`.** Plain `back` is accepted just when the last run was a pass and the game isn't over. It leaves the game exactly as it was before that pass. Nothing that the trickster types gives a trick back, strikes one from the record, or changes a game that's over.
+- **The winner.** The ant wins just when it has really stopped within a cell of every crumb, and is now within a cell of the nest. Otherwise the heat wins, on the last run and no sooner. The ending only comes once the game is over or you've left, and it says "You win!" just when your side has won.
+- **The ending's paths.** What the ant believed as it set off on each run is kept unchanged, unless that run is taken back. The ending works out each run's true start and stop. That it shows those, and the beliefs that were kept, is only tested.
 
 The proofs don't rule out a crash or an endless loop. `stet prove --list-claims` lists the claims.
 
