@@ -84,9 +84,10 @@ test "no other line keeps the player waiting" with scenarios {
 
 // Types the transcript's lines that begin with "> ", and expects the others in reply. The pictures
 // and the lines on the heat are left out.
-fn expect_transcript(seed: Int, transcript: Str) {
+fn expect_transcript(seed: Int, transcript: Str, level: Level = :fair) {
   typed = transcript.lines().filter_map(line => line.strip_prefix("> "))
-  ended = run_command("--role ant --seed {seed}", input: "{typed.join("\n")}\nquit\n")
+  options = "--role ant --seed {seed} --level {level.name}"
+  ended = run_command(options, input: "{typed.join("\n")}\nquit\n")
   pages = ended.stdout.split_text("Your run?\n").list()
   expect ended.exit_code == 0 and pages.size == typed.size + 2
 
@@ -671,4 +672,79 @@ test "the ant has no back" with scenarios {
     Give a direction and 1 to 12 steps, as in "ne 4", or "help".
     """
   with_tool(() => expect_transcript(182, transcript))
+}
+
+test "a smell takes the count off legs that where rules out" with scenarios {
+  transcript = """
+    > w 6
+    You see the twig (2W 3S away)! Unless it has moved, you're at 6W.
+    That run ends at 6W on stumps, 12W on normal legs, 18W on stilts.
+    You believe you're at 12W, on normal legs.
+    From there, crumb 1 is 5N, crumb 2 is 25E 6S, crumb 3 is 2W 5S.
+    > n 2
+    You sense nothing but sand.
+    By your count, crumb 1 should be here. It isn't!
+    That run ends at 12W 2N on stumps, 12W 4N on normal legs, 12W 6N on stilts.
+    You believe you're at 12W 4N, on normal legs.
+    From there, crumb 1 is 1N, crumb 2 is 25E 10S, crumb 3 is 2W 9S.
+    > n 1
+    You smell crumb 1 (2N away), so you're certainly at 12W 3N.
+    You believe you're at 12W 3N, on stumps.
+    From there, crumb 1 is 2N, crumb 2 is 25E 9S, crumb 3 is 2W 8S.
+    > where
+    1. 12W 3N on stumps (needs 2 tricks)
+    The twig has been moved.
+    Your count is number 1.
+    > n 2
+    You smell crumb 1 (right here), so you're certainly at 12W 5N.
+    You pick up crumb 1!
+    You believe you're at 12W 5N, on stumps.
+    From there, crumb 2 is 25E 11S, crumb 3 is 2W 10S.
+    """
+  with_tool(() => expect_transcript(156, transcript, :easy))
+}
+
+test "ruled-out legs give way to number 1, but assume is obeyed" with scenarios {
+  transcript = """
+    > nw 5
+    You sense nothing but sand.
+    By your count, crumb 1 should be here. It isn't!
+    That run ends at 5W 5N on stumps, 10W 10N on normal legs, 15W 15N on stilts.
+    You believe you're at 10W 10N, on normal legs.
+    From there, crumb 1 is 1W 2S, crumb 2 is 1W 15S, crumb 3 is 23E 6S.
+    > se 5
+    You smell the nest (right here), so you're certainly at 0.
+    You believe you're at 0, on stilts.
+    From there, crumb 1 is 11W 8N, crumb 2 is 11W 5S, crumb 3 is 13E 4N.
+    > nw 5
+    You sense nothing but sand.
+    That run ends at 5W 5N on stumps, 10W 10N on normal legs, 15W 15N on stilts.
+    You believe you're at 15W 15N, on stilts.
+    From there, crumb 1 is 4E 7S, crumb 2 is 4E 20S, crumb 3 is 28E 11S.
+    > se 5
+    You smell the nest (right here), so you're certainly at 0.
+    You believe you're at 0, on stilts.
+    From there, crumb 1 is 11W 8N, crumb 2 is 11W 5S, crumb 3 is 13E 4N.
+    > where
+    1. 0 on stilts (needs 1 trick)
+    2. 0 on stumps (needs 3 tricks)
+    Your count is number 1.
+    > assume normal
+    You smell the nest (right here), so you're certainly at 0.
+    You believe you're at 0, on normal legs.
+    From there, crumb 1 is 11W 8N, crumb 2 is 11W 5S, crumb 3 is 13E 4N.
+    > at 0
+    You smell the nest (right here), so you're certainly at 0.
+    You believe you're at 0, on stilts.
+    From there, crumb 1 is 11W 8N, crumb 2 is 11W 5S, crumb 3 is 13E 4N.
+    > assume stumps
+    You smell the nest (right here), so you're certainly at 0.
+    You believe you're at 0, on stumps.
+    From there, crumb 1 is 11W 8N, crumb 2 is 11W 5S, crumb 3 is 13E 4N.
+    > at 0
+    You smell the nest (right here), so you're certainly at 0.
+    You believe you're at 0, on stilts.
+    From there, crumb 1 is 11W 8N, crumb 2 is 11W 5S, crumb 3 is 13E 4N.
+    """
+  with_tool(() => expect_transcript(206, transcript))
 }
