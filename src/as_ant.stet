@@ -72,6 +72,13 @@ pub AsAnt is Session {
         old @count.trail
       }
 
+    // During a smell, any line that's obeyed, but for `assume`, leaves the count on `where`'s list.
+    claim if result is :changed and command.parse_ant(line) is not some(:assume(_)) {
+      if @game.journal.has_smell() {
+        Survey(@game.journal).candidates.any(each => each.belief == @count.belief)
+      }
+    }
+
     // An `at` is obeyed, unless the ant has a smell and is really somewhere else.
     claim if command.parse_ant(line) is some(:at(position)) {
       if @game.journal.has_smell() and position != @game.position {

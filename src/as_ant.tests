@@ -1,5 +1,6 @@
 import ./ant
 import ./chart { Landmark }
+import ./exhaustive
 import ./grid { Direction, Stride }
 import ./samples { played, turn }
 import ./trick { Trick }
@@ -195,6 +196,24 @@ test "a place that the screen calls certain is where the ant and its count are" 
       for certainty in screen.filter(shown => shown.contains("certainly")) {
         expect certainty.ends_with("you're certainly at {place}.")
         expect screen.any(shown => shown.starts_with("You believe you're at {place},"))
+      }
+    }
+  }
+}
+
+// The slow model says what's possible, so this doesn't rest on the game's own search.
+test "during a smell the count is possible, unless assume has been used since the last run" (
+  seed: u8,
+  moves: List<Move>,
+) {
+  var side = AsAnt(seed, :hard), has_assumed = false
+  for next in moves.flat_map(each => [Move.wise_run, :wise_run, each]) {
+    if side.is_over() { break }
+    if next is :wise_run | :run(_) | :assume(_) { has_assumed = next is :assume(_) }
+    for line in next.lines(side.game.journal) {
+      _ = side.respond(line)
+      if not has_assumed and side.screen().any(shown => shown.starts_with("You smell")) {
+        expect exhaustive.ends(side.game.journal).has(side.count.belief)
       }
     }
   }
