@@ -17,6 +17,7 @@
 11. `where` and `try` change nothing, and `pick` changes only my count.
 12. Once a run has been taken back, the game goes on just as it would have from the earlier prompt.
 13. A `back` that's refused changes nothing.
+14. During a smell, my count is on `where`'s list, unless I've used `assume` since my last run.
 
 ## Other rules
 - The trickster sees everything, including the coming run. So "tracking possible positions" means, for either computer player, the places that the ant could be in for all that the ant knows.
@@ -27,7 +28,7 @@
 - Getting home on the very last run wins. Visiting the nest without all the crumbs doesn't end the game or cool the ant.
 - The desert has no edge, and nothing blocks a run or a moved landmark. The map zooms out when it has to.
 - A crumb's spot can still be smelled after the crumb is taken.
-- Smelling the nest or a crumb corrects a human ant's count by itself. A landmark only does so after `trust`. If the corrected place fits the last run at another stride, the count adopts that stride.
+- Smelling the nest or a crumb corrects a human ant's count by itself. A landmark only does so after `trust`. If the corrected place fits the last run at another stride, the count adopts that stride. During a smell, if `where` doesn't list the legs that a run, a `trust` or an `at` would leave, the count takes those of number 1.
 - While the ant smells the nest or a crumb's spot, a `trust` or an `at` that would move the count off the certain place is refused, in one line that names the first smelled thing on the screen. Trusting a landmark that's out of sight is refused for that instead. Nothing is smelled before the first run.
 - While the ant has such a smell, a landmark in sight that isn't where the map shows it is said to have been moved, and no place is offered by it.
 - `assume` counts the last run again from its believed start, so it undoes a `trust`, an `at` or a `pick` since that run. Before the first run, and while the ant smells the nest or a crumb, it only changes the legs.

@@ -9,7 +9,7 @@ A navigation duel for the terminal. A desert ant has to gather three crumbs and 
     tmp/main --role ant --level easy                # easy, fair or hard
     tmp/main --role trickster --seed 3              # a seed repeats a game
 
-The game begins by printing its rules and commands. As the ant, type a run such as `ne 4`. Long runs save time, but on the wrong legs they leave you far from where you think you are, so stop by a landmark now and then, and `trust rock` if you believe it. While you smell the nest or a crumb's spot, your place is certain, and the game keeps your count there. As the trickster, you see each run coming, and answer with `pass`, `stilts`, `stumps`, `normal` or `move rock ne 3`.
+The game begins by printing its rules and commands. As the ant, type a run such as `ne 4`. Long runs save time, but on the wrong legs they leave you far from where you think you are, so stop by a landmark now and then, and `trust rock` if you believe it. While you smell the nest or a crumb's spot, your place is certain, and the game keeps your count there. It also takes your count off legs that `where` rules out, unless you `assume` them. When `where` lists several legs, your count's may still be wrong. As the trickster, you see each run coming, and answer with `pass`, `stilts`, `stumps`, `normal` or `move rock ne 3`.
 
 If you pass once too often as the trickster, `back` takes back the ant's last run and returns you to the prompt before it. Type it again to go further back. A trick is spent for good, so a run that had one can't be taken back, and nor can any run before it. The ending is final, and leaves out the runs that were taken back.
 
@@ -47,14 +47,15 @@ This is `--role ant --seed 182`, shortened, with `>` before what's typed:
     1. stops at 2W 2N, where the map shows the nest (2E 2S away)
     2. stops at 3W 3N, where the map shows only sand
     3. stops at 1W 1N, where the map shows the nest (1E 1S away)
+    > pick 2
+    You believe you're at 9W 9N, on stilts.
     > se 2
-    You believe you're at 1W 1N, on normal legs.
+    You smell the nest (1E 1S away), so you're certainly at 1W 1N.
+    You believe you're at 1W 1N, on stumps.
     > where
     1. 1W 1N on stumps (needs 2 tricks)
     The twig has been moved.
-    Your count is none of them.
-    > pick 1
-    You believe you're at 1W 1N, on stumps.
+    Your count is number 1.
 
 `try` supposes no new trick, and goes by the starting map. It leaves out any landmark that `where` says has been moved, even if you've seen where it went. It shows every other landmark where the map does, even for a possibility that needs it to have been moved. So you may sense something else when you get there.
 

@@ -1,4 +1,5 @@
 import ./ant
+import ./belief { Belief }
 import ./chart { Landmark }
 import ./exhaustive
 import ./grid { Direction, Stride }
@@ -54,7 +55,7 @@ test "a correction can't move the count away from the nest that's smelled" {
   var side = after_typing(182, ["nw 3", "se 2"])
   reply = side.respond(each("trust twig", "at 9e 9n"))
   expect side.screen().has("You smell the nest (1E 1S away), so you're certainly at 1W 1N.")
-  expect side.screen().has("You believe you're at 1W 1N, on normal legs.")
+  expect side.screen().has("You believe you're at 1W 1N, on stumps.")
   expect reply == :said(["You smell the nest, so you're certainly at 1W 1N."])
 }
 
@@ -91,6 +92,21 @@ test "pick gives the count just those legs, though others fit the last run" {
   expect side.respond("pick 3") == :changed
   expect side.screen().has("You believe you're at 0, on stilts.")
   expect side.game == start.game and side.count.trail == start.count.trail
+}
+
+test "during a smell, the count may be on listed legs that are wrong" {
+  side = resumed([turn(:south, 4, :legs(:stumps)), turn(:north, 4)])
+  expect Survey(side.game.journal).candidates.size == 3
+  expect side.count.belief == Belief { stride: :normal }
+}
+
+test "during a smell, listed legs are kept when none fit the last run" {
+  var side = resumed([turn(:south, 4)])
+  expect side.respond("at 8e") == :changed
+  side.game.play(turn(:north, 4))
+  side.count.advance(side.game.journal)
+  expect side.respond("pick 3") == :changed and side.respond("at 0") == :changed
+  expect side.count.belief == Belief { stride: :stilts }
 }
 
 test "assume undoes a pick" {

@@ -114,7 +114,7 @@ test "the moved twig can't be trusted beside the nest" with scenarios {
     > se 2
     You smell the nest (1E 1S away), so you're certainly at 1W 1N.
     You see the twig (1N away). It has been moved!
-    You believe you're at 1W 1N, on normal legs.
+    You believe you're at 1W 1N, on stumps.
     From there, crumb 1 is 12W 6N, crumb 2 is 11E, crumb 3 is 10W 6S.
     > trust twig
     You smell the nest, so you're certainly at 1W 1N.
@@ -132,7 +132,7 @@ test "beside the nest, only the certain place and other legs are accepted" with 
     > se 2
     You smell the nest (1E 1S away), so you're certainly at 1W 1N.
     You see the twig (1N away). It has been moved!
-    You believe you're at 1W 1N, on normal legs.
+    You believe you're at 1W 1N, on stumps.
     From there, crumb 1 is 12W 6N, crumb 2 is 11E, crumb 3 is 10W 6S.
     > at 9e 9n
     You smell the nest, so you're certainly at 1W 1N.
@@ -141,7 +141,7 @@ test "beside the nest, only the certain place and other legs are accepted" with 
     > at 1w 1n
     You smell the nest (1E 1S away), so you're certainly at 1W 1N.
     You see the twig (1N away). It has been moved!
-    You believe you're at 1W 1N, on normal legs.
+    You believe you're at 1W 1N, on stumps.
     From there, crumb 1 is 12W 6N, crumb 2 is 11E, crumb 3 is 10W 6S.
     > assume stilts
     You smell the nest (1E 1S away), so you're certainly at 1W 1N.
@@ -230,18 +230,18 @@ test "the count is free again once the smell is left behind" with scenarios {
     > se 2
     You smell the nest (1E 1S away), so you're certainly at 1W 1N.
     You see the twig (1N away). It has been moved!
-    You believe you're at 1W 1N, on normal legs.
+    You believe you're at 1W 1N, on stumps.
     From there, crumb 1 is 12W 6N, crumb 2 is 11E, crumb 3 is 10W 6S.
     > s 5
-    You see the cactus (3E 2S away)! Unless it has moved, you're at 1W 4S.
+    You see the cactus (3E 2S away), as your count expects.
     That run ends at 1W 4S on stumps, 1W 9S on normal legs, 1W 14S on stilts.
-    You believe you're at 1W 9S, on normal legs.
-    From there, crumb 1 is 12W 16N, crumb 2 is 11E 10N, crumb 3 is 10W 4N.
+    You believe you're at 1W 4S, on stumps.
+    From there, crumb 1 is 12W 11N, crumb 2 is 11E 5N, crumb 3 is 10W 1S.
     > at 0
     You see the cactus (3E 2S away)! Unless it has moved, you're at 1W 4S.
     By your count, the nest should be here. It isn't!
     That run ends at 1W 4S on stumps, 1W 9S on normal legs, 1W 14S on stilts.
-    You believe you're at 0, on normal legs.
+    You believe you're at 0, on stumps.
     From there, crumb 1 is 13W 7N, crumb 2 is 10E 1N, crumb 3 is 11W 5S.
     """
   with_tool(() => expect_transcript(182, transcript))
@@ -321,12 +321,12 @@ test "where knows that only stumps fit, and try leaves out the moved twig" with 
     > se 2
     You smell the nest (1E 1S away), so you're certainly at 1W 1N.
     You see the twig (1N away). It has been moved!
-    You believe you're at 1W 1N, on normal legs.
+    You believe you're at 1W 1N, on stumps.
     From there, crumb 1 is 12W 6N, crumb 2 is 11E, crumb 3 is 10W 6S.
     > where
     1. 1W 1N on stumps (needs 2 tricks)
     The twig has been moved.
-    Your count is none of them.
+    Your count is number 1.
     > try sw 2
     1. stops at 3W 1S, where the map shows only sand
     """

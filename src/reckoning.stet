@@ -5,6 +5,7 @@ import ./canvas { Canvas }
 import ./chart { Chart, Landmark, Thing }
 import ./grid { Point, Stride }
 import ./journal { Journal, Sighting }
+import ./survey { Survey }
 
 pub type Reckoning {
   pub readonly belief: Belief,
@@ -24,9 +25,18 @@ pub fn Reckoning.advance(edit self, journal: Journal) {
 }
 
 // Moves the count to `position`. If some stride would have ended the last run there, adopts it too.
+// During a smell, legs that `where` doesn't list give way to those of its number 1.
 fn Reckoning.settle(edit self, position: Point, journal: Journal) {
+  proved require if certain_position(journal) is some(certain) { position == certain }
+
+  claim @belief.position == position and @trail == old @trail
+  claim if journal.has_smell() {
+    Survey(journal).candidates.any(each => each.belief == @belief)
+  }
+
   fitting = Stride.all.first_where(stride => @recount(stride, journal) == position)
   @belief = Belief { position, stride: fitting else @belief.stride }
+  if first_smell(journal) is not none { @belief = Survey(journal).listed_or_first(@belief) }
 }
 
 // Counts with this stride from the start of the last run.

@@ -84,6 +84,14 @@ pub fn Survey.numbered(self, number: Int?) -> Candidate? {
   if number is some(typed) and typed >= 1 { @candidates.get(typed - 1) } else { none }
 }
 
+pub fn Survey.listed_or_first(self, belief: Belief) -> Belief {
+  claim @candidates.any(each => each.belief == result)
+
+  if @candidates.any(each => each.belief == belief) { return belief }
+  first = @candidates.first() else panic("the truth is always a candidate")
+  first.belief
+}
+
 // How many candidates are listed, unless the player asks for them all.
 const shortlist_size = 9
 
