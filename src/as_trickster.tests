@@ -136,3 +136,10 @@ test "a game with backs is the game without the runs that were taken back" {
     expect side == plain and shown(side) == shown(plain)
   }
 }
+
+test "the ant takes a sure win that needs every run that's left" {
+  var side = AsTrickster(2390, :fair)
+  for line in ["p", "stumps", "normal", "p", "stumps"] { expect side.respond(line) == :changed }
+  while not side.is_over() { expect side.respond("") == :changed }
+  expect side.game.journal.outcome() == :home
+}

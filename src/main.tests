@@ -748,3 +748,18 @@ test "ruled-out legs give way to number 1, but assume is obeyed" with scenarios 
     """
   with_tool(() => expect_transcript(206, transcript))
 }
+
+test "the computer ant cuts a run short, since that leaves it in range of home" with scenarios {
+  last_lines = """
+     11                      sw 3   13W 1N     13W 1N
+     12                      e 12   1W 1N      1W 1N
+    Tricks played: 3 of 3.
+    The ant slips into its nest with every crumb. The ant wins.
+    """
+  with_tool(() => {
+    typed: List<Text> = ["p", "stilts", "p", "stumps", "move bush s 3", "", "", "", "", "", "", ""]
+    pages = trickster_pages("--seed 64 --level hard", typed)
+    expect pages[10].contains("It's about to run sw 3, on its way to crumb 3.\n")
+    expect pages[12].ends_with("{last_lines}\n")
+  })
+}
