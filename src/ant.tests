@@ -1,5 +1,7 @@
 import random
 import ./duel { Duel, Turn }
+import ./exhaustive
+import ./flood
 import ./journal { Entry }
 import ./samples { played, tour, turn }
 import ./trick { Trick }
@@ -135,4 +137,41 @@ fn odds_of_home(known: Journal, run: Run) -> F64 {
     later = Journal { ..known, entries: known.entries + [entry] }
     if later.outcome() == :home { guess.chance } else { 0.0 }
   })
+}
+
+// Whether the ant's senses leave one place, one kind of legs and no trick unspent.
+fn is_sure(game: Duel) -> Bool { exhaustive.fewest_tricks(game.journal).values() == [3] }
+
+// Three changes of legs, until the ant is sure, and then a stray run. Most games get that far.
+fn sure_game(seed: Int) -> Duel? {
+  var rng = random.new(seed)
+  var game = Duel(Chart.scatter(edit rng), 20)
+  while not is_sure(game) {
+    run = plan(game.journal).run
+    tricked = game.after(Turn { trick: :legs(Stride.all[rng.below(3)]), run })
+    game = tricked else try game.after(Turn { trick: none, run })
+  }
+
+  game.after(turn(Direction.all[rng.below(8)], rng.between(1, 12)))
+}
+
+fn with_runs_left(game: Duel, runs: Int) -> Duel {
+  var again = Duel(game.journal.chart, game.turns.size + runs)
+  for next in game.turns { again.play(next) }
+  again
+}
+
+test "once it's sure, it only loses if no runs could have won in time" {
+  set_time_limit(120s)
+  var games = 0
+  for seed in 0..120 {
+    sure = sure_game(seed) else continue
+    games += 1
+    for runs in 1..=10 {
+      game = with_runs_left(sure, runs)
+      expect left_alone(game).journal.outcome() == :home or not flood.can_win(game)
+    }
+  }
+
+  expect games >= 60
 }
