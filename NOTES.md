@@ -18,6 +18,7 @@
 12. Once a run has been taken back, the game goes on just as it would have from the earlier prompt.
 13. A `back` that's refused changes nothing.
 14. During a smell, my count is on `where`'s list, unless I've used `assume` since my last run.
+15. The computer ant never throws away a sure win. It has one when what it has sensed leaves one place, one kind of legs and no trick unspent, and some runs could win in time.
 
 ## Other rules
 - The trickster sees everything, including the coming run. So "tracking possible positions" means, for either computer player, the places that the ant could be in for all that the ant knows.
@@ -38,7 +39,9 @@
 - `pick` takes any number of the whole list, whether or not `where` was typed. Unlike `at`, it never adopts another stride that fits the last run.
 - The word `pick` with anything else after it, or nothing, gets `Pick one of the numbers that "where" lists.` `pick2` is another word, so it's mistyped, as is any other line that starts with `where` or `try`.
 - `where`, `pick` and `try` each answer within a second, even after a whole easy game lost in empty sand.
-- The computer ant keeps its detours even when it has no runs to spare, and only heeds the heat on its last run. If it has all the food then, it makes the run that's likeliest to get it home. That may not be the one that suits its single best guess.
+- When the computer ant has a sure win, it makes its usual run if that keeps the win. Otherwise it makes the one that it rates best of those that do, and doesn't call it a detour. Each reply comes within a second.
+- The ant that the computer trickster imagines, to choose its tricks, doesn't look for a sure win.
+- Without a sure win, the computer ant keeps its detours even when it has no runs to spare, and only heeds the heat on its last run. If it has all the food then, it makes the run that's likeliest to get it home. That may not be the one that suits its single best guess.
 - The computer ant only announces a detour to a landmark that it expects to see, where it now thinks that landmark is.
 - Giving the ant its normal legs back costs a trick. Giving it the legs that it already has is refused.
 - A human ant's run takes half a second, so that the wait doesn't show whether there are tricks left. It takes longer only if the computer is still thinking, as it might be on a slow machine.

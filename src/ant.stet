@@ -1,6 +1,7 @@
 // The computer ant. It's given a journal and nothing else.
 import ./belief { Belief }
 import ./chart { Chart, Landmark, Thing }
+import ./endgame
 import ./grid { Direction, Point, Run, Stride, max_steps, nest, reach }
 import ./journal { Journal, Sighting }
 import ./route { Goal }
@@ -22,13 +23,40 @@ const cost_of_doubt = 3.0
 // Among runs that are otherwise as good, this favors the one that ends nearest to its goal.
 const cost_of_a_cell = 0.02
 
+// It goes by the odds, unless that would throw away a sure win.
 pub fn plan(journal: Journal) -> Plan uses nothing {
   guesses = tracker.track(journal)
+  usual = best_of(usual_runs(journal, guesses), journal, guesses)
+  if not is_certain(usual.belief, guesses) { return usual }
+
+  winning = endgame.winning_runs(journal, usual.belief, every_run())
+  if winning.is_empty() or winning.has(usual.run) { return usual }
+  Plan { ..best_of(winning, journal, guesses), checking: none }
+}
+
+// What it would do if it never looked for a sure win.
+pub fn plan_by_odds(journal: Journal) -> Plan uses nothing {
+  guesses = tracker.track(journal)
+  best_of(usual_runs(journal, guesses), journal, guesses)
+}
+
+// Whether the ant must have this place and these legs, with no trick left to change them.
+fn is_certain(belief: Belief, guesses: [Guess]) -> Bool {
+  guesses.all(guess => {
+    Possibility { position, stride, tricks_left, .. } = guess.possibility
+    Belief { position, stride } == belief and tricks_left == 0
+  })
+}
+
+fn usual_runs(journal: Journal, guesses: [Guess]) -> List<Run> {
+  is_last_chance = journal.runs_left() == 1 and journal.crumbs_left().is_empty()
+  if is_last_chance { likeliest_runs_home(guesses) } else { every_run() }
+}
+
+fn best_of(runs: [Run], journal: Journal, guesses: [Guess]) -> Plan {
   prospects = guesses.first_items(guesses_weighed).flat_map(guess => guess.with_any_legs())
   goals = Stride.all.map(stride => route.goals(journal.chart, journal.crumbs_left(), stride))
 
-  is_last_chance = journal.runs_left() == 1 and journal.crumbs_left().is_empty()
-  runs = if is_last_chance { likeliest_runs_home(guesses) } else { every_run() }
   choices = runs.map(run => weigh(run, prospects, goals, journal.chart))
   boldest = cheapest(choices, 0.0)
   run = cheapest(choices, cost_of_doubt)

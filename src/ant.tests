@@ -3,7 +3,7 @@ import ./duel { Duel, Turn }
 import ./exhaustive
 import ./flood
 import ./journal { Entry }
-import ./samples { played, tour, turn }
+import ./samples { played, random_trick, tour, turn }
 import ./trick { Trick }
 
 fn left_alone(take start: Duel) -> Duel {
@@ -174,4 +174,39 @@ test "once it's sure, it only loses if no runs could have won in time" {
   }
 
   expect games >= 60
+}
+
+test "it only leaves its usual run to save a sure win, and never calls that a detour" {
+  set_time_limit(120s)
+  var saves = 0
+  for seed in 0..120 {
+    sure = sure_game(seed) else continue
+    for runs in 1..=10 {
+      var game = with_runs_left(sure, runs)
+      while game.journal.outcome() is none {
+        (next, usual) = (plan(game.journal), plan_by_odds(game.journal))
+        if next != usual {
+          saves += 1
+          expect game.after(Turn { trick: none, run: usual.run }) is some(lost)
+            and not flood.can_win(lost)
+          expect flood.can_win(game) and next.checking is none
+        }
+
+        game.play(Turn { trick: none, run: next.run })
+      }
+    }
+  }
+
+  expect saves >= 10
+}
+
+test "until it's sure, it goes by the odds" (seed: u64) {
+  var rng = random.new(seed)
+  desert = Chart.scatter(edit rng)
+  var game = Duel(desert, route.par(desert) + rng.below(4))
+  while game.journal.outcome() is none and not is_sure(game) {
+    next = plan(game.journal)
+    expect next == plan_by_odds(game.journal)
+    game.play(Turn { trick: random_trick(edit rng), run: next.run }) catch _ { continue }
+  }
 }

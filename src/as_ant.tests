@@ -79,6 +79,14 @@ test "a landmark that a smell contradicts is said to have been moved" {
     == ["You see the twig (1N away). It has been moved!"]
 }
 
+// An imagined ant that searched for a sure win would have the last trick held back until later.
+test "the computer ant's endgame doesn't change the tricks that a player meets" {
+  var side = AsAnt(168, :hard)
+  for line in ["e 7", "s 4", "w 12", "n 7", "se 5"] { expect side.respond(line) == :changed }
+  expect side.game.turns.map(past => past.trick)
+    == [none, :legs(:stumps), none, :legs(:normal), :legs(:stumps)]
+}
+
 test "where and try change nothing" {
   start = after_typing(182, ["nw 3", "at 4e"])
   var side = copy start

@@ -1,6 +1,5 @@
 import ./chart { Chart }
 import ./samples { played, tour, turn }
-import ./ant
 
 // A refused trick would fail the test.
 fn self_play(seed: Int, spare_runs: Int) -> Duel {
