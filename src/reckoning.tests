@@ -1,6 +1,7 @@
+import random
 import ./duel { Duel, Turn }
-import ./grid { Direction, Run }
-import ./samples { at, played, sample_chart, tour, turn }
+import ./grid { Direction, Run, nest }
+import ./samples { at, played, random_trick, sample_chart, tour, turn }
 import ./trick { Trick }
 
 fn after(first: Turn) -> (Reckoning, Journal) {
@@ -101,6 +102,56 @@ test "a landmark is called moved, or offers a place, just when the smells allow 
       sighting = Sighting { thing: :landmark(:rock), offset: rock.minus(stop) }
       expect count.screen(game.journal).filter(line => line.starts_with("You see the rock"))
         == ["You see {sighting.label()}{verdict}"]
+    }
+  }
+}
+
+// The reply to `trust`, or none if it's accepted.
+fn trust_refusal(count: Reckoning, landmark: Landmark, known: Journal) -> Text? {
+  var trusting = copy count
+  trusting.trust(landmark, known) catch refusal { return refusal.message() }
+  none
+}
+
+// Whether the screen misses the landmark once the count is put on its place, if a smell allows.
+fn is_missed(count: Reckoning, landmark: Landmark, known: Journal) -> Bool {
+  var misled = copy count
+  misled.correct(known.chart.place(:landmark(landmark)), known) catch _ {}
+  misled.screen(known).has("By your count, the {landmark.name} should be here. It isn't!")
+}
+
+// The landmarks ring the nest, and the ant stays among them, in and out of its smell.
+test "a landmark is only called moved if it has been, and from then on" (seed: u64) {
+  chart = Chart { ..sample_chart, landmarks: [at(5, 0), at(0, -5), at(-5, 0), at(-5, 5)] }
+  var rng = random.new(seed), game = Duel(chart, 14), count = Reckoning()
+  var called_moved = Set<Landmark>()
+  while game.journal.outcome() is none {
+    next = turn(Direction.all[rng.below(8)], rng.between(1, 3), random_trick(edit rng))
+    if game.position.after(next.run, game.stride).distance(nest) > 5 { continue }
+    game.play(next) catch _ { continue }
+    count.advance(game.journal)
+
+    screen = count.screen(game.journal)
+    has_smell = screen.any(line => line.starts_with("You smell"))
+    for landmark in Landmark.all {
+      refusal = trust_refusal(count, landmark, game.journal)
+      sighting = screen.first_where(line => line.starts_with("You see the {landmark.name}")) else {
+        expect refusal == "You can't see the {landmark.name} from here."
+        is_expected = not has_smell or chart.is_in_sight(:landmark(landmark), game.position)
+        expect is_missed(count, landmark, game.journal)
+          == (is_expected and not called_moved.has(landmark))
+        continue
+      }
+
+      if has_smell and game.has_moved(landmark) { called_moved.add(landmark) }
+      expect sighting.ends_with("It has been moved!") == called_moved.has(landmark)
+      if not called_moved.has(landmark) {
+        expect refusal is none
+      } else if has_smell {
+        expect refusal is some(message) and message.starts_with("You smell")
+      } else {
+        expect refusal == "The {landmark.name} has been moved."
+      }
     }
   }
 }
