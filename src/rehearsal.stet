@@ -6,7 +6,7 @@ import ./duel { Duel, Turn }
 import ./journal { Journal }
 import ./route
 
-pub fn left_alone(start: Duel, plan: fn(Journal) -> Plan) -> Duel {
+pub fn play_out(start: Duel, plan: fn(Journal) -> Plan) -> Duel {
   var game = copy start
   while game.journal.outcome() is none {
     game.play(Turn { trick: none, run: plan(game.journal).run }) catch _ {
@@ -17,14 +17,16 @@ pub fn left_alone(start: Duel, plan: fn(Journal) -> Plan) -> Duel {
   game
 }
 
+fn left_alone(start: Duel) -> Duel { play_out(start, ant.plan) }
+
 // On about one map in a million, the ant's detours alone use up the spare runs. That map is drawn
 // again.
 pub fn winnable_game(spare_runs: Int, edit rng: random.Rng) -> Duel {
-  claim result.turns.is_empty() and left_alone(result, ant.plan).journal.outcome() == :home
+  claim result.turns.is_empty() and left_alone(result).journal.outcome() == :home
 
   loop {
     desert = Chart.scatter(edit rng)
     game = Duel(desert, route.par(desert) + spare_runs)
-    if left_alone(game, ant.plan).journal.outcome() == :home { return game }
+    if left_alone(game).journal.outcome() == :home { return game }
   }
 }

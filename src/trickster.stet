@@ -74,7 +74,7 @@ fn every_trick() -> List<Trick> {
 // How many more runs the imagined ant needs if it's left alone. If the heat stops it, this adds the
 // runs that it still had to go. It stands in for a person, so it doesn't search for a sure win.
 fn runs_to_finish(start: Duel) -> Int {
-  game = rehearsal.left_alone(start, ant.plan_by_odds)
+  game = rehearsal.play_out(start, ant.plan_by_odds)
   unfinished =
     route.runs_needed(game.desert, game.journal.crumbs_left(), game.position, game.stride)
   game.turns.size - start.turns.size + unfinished
