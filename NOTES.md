@@ -19,6 +19,7 @@
 13. A `back` that's refused changes nothing.
 14. During a smell, my count is on `where`'s list, unless I've used `assume` since my last run.
 15. The computer ant never throws away a sure win. It has one when what it has sensed leaves one place, one kind of legs and no trick unspent, and some runs could win in time.
+16. The screen only calls a landmark moved if it really has been, and never goes back on that.
 
 ## Other rules
 - The trickster sees everything, including the coming run. So "tracking possible positions" means, for either computer player, the places that the ant could be in for all that the ant knows.
@@ -31,7 +32,7 @@
 - A crumb's spot can still be smelled after the crumb is taken.
 - Smelling the nest or a crumb corrects a human ant's count by itself. A landmark only does so after `trust`. If the corrected place fits the last run at another stride, the count adopts that stride. During a smell, if `where` doesn't list the legs that a run, a `trust` or an `at` would leave, the count takes those of number 1.
 - While the ant smells the nest or a crumb's spot, a `trust` or an `at` that would move the count off the certain place is refused, in one line that names the first smelled thing on the screen. Trusting a landmark that's out of sight is refused for that instead. Nothing is smelled before the first run.
-- While the ant has such a smell, a landmark in sight that isn't where the map shows it is said to have been moved, and no place is offered by it.
+- While the ant has such a smell, a landmark in sight that isn't where the map shows it is said to have been moved, and no place is offered by it. Every later sighting says the same, smell or not, and the screen no longer says that it should be here. Trusting it gets `The twig has been moved.`, unless it's refused for being out of sight or for a smell. A landmark that only `where` calls moved gets none of this, so it can still fool me.
 - `assume` counts the last run again from its believed start, so it undoes a `trust`, an `at` or a `pick` since that run. Before the first run, and while the ant smells the nest or a crumb, it only changes the legs.
 - `where` lists each possibility once: fewest tricks first, then north to south, then west to east, then stumps, normal legs, stilts. The count never affects the list. It gives the count's number, listed or not, if both the place and the legs match.
 - `where` only draws the places that it lists. Things and `@` cover a `?`.

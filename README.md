@@ -9,7 +9,7 @@ A navigation duel for the terminal. A desert ant has to gather three crumbs and 
     tmp/main --role ant --level easy                # easy, fair or hard
     tmp/main --role trickster --seed 3              # a seed repeats a game
 
-The game begins by printing its rules and commands. As the ant, type a run such as `ne 4`. Long runs save time, but on the wrong legs they leave you far from where you think you are, so stop by a landmark now and then, and `trust rock` if you believe it. While you smell the nest or a crumb's spot, your place is certain, and the game keeps your count there. It also takes your count off legs that `where` rules out, unless you `assume` them. When `where` lists several legs, your count's may still be wrong. As the trickster, you see each run coming, and answer with `pass`, `stilts`, `stumps`, `normal` or `move rock ne 3`.
+The game begins by printing its rules and commands. As the ant, type a run such as `ne 4`. Long runs save time, but on the wrong legs they leave you far from where you think you are, so stop by a landmark now and then, and `trust rock` if you believe it. While you smell the nest or a crumb's spot, your place is certain, and the game keeps your count there. It also takes your count off legs that `where` rules out, unless you `assume` them. When `where` lists several legs, your count's may still be wrong. If a smell shows that a landmark in sight has been moved, the game remembers that, and won't let you trust it. As the trickster, you see each run coming, and answer with `pass`, `stilts`, `stumps`, `normal` or `move rock ne 3`.
 
 If you pass once too often as the trickster, `back` takes back the ant's last run and returns you to the prompt before it. Type it again to go further back. A trick is spent for good, so a run that had one can't be taken back, and nor can any run before it. The ending is final, and leaves out the runs that were taken back.
 

@@ -1,5 +1,6 @@
 // The player is the ant, and the computer plays the tricks.
 import random
+import ./chart { Landmark }
 import ./command
 import ./duel { Duel, Turn }
 import ./ending
@@ -16,6 +17,10 @@ pub type AsAnt { game: Duel, count: Reckoning, rng: random.Rng }
   claim @count.trail.size == @game.turns.size
   // While the ant smells the nest or a crumb's spot, its count is where it really is.
   claim if @game.journal.has_smell() { @count.belief.position == @game.position }
+  // A landmark is only called moved if it really has been.
+  claim every landmark: Landmark {
+    if @count.calls_moved(landmark) { @game.has_moved(landmark) }
+  }
 
 pub fn AsAnt.new(seed: Int, level: Level) -> AsAnt {
   var rng = random.new(seed)
@@ -88,11 +93,18 @@ pub AsAnt is Session {
       }
     }
 
-    // A landmark in sight can be trusted, unless the ant has a smell and the landmark has moved.
+    // A landmark in sight can be trusted, unless the ant has a smell and the landmark has moved, or
+    // it's been called moved before.
     claim if command.parse_ant(line) is some(:trust(landmark)) {
       (result is :changed)
         == (@game.journal.in_sight().any(sighting => sighting.thing == :landmark(landmark))
-          and not (@game.journal.has_smell() and @game.has_moved(landmark)))
+          and not (@game.journal.has_smell() and @game.has_moved(landmark))
+          and not @count.calls_moved(landmark))
+    }
+
+    // Whatever is typed, a landmark that's been called moved stays so.
+    claim every landmark: Landmark {
+      if (old @count).calls_moved(landmark) { @count.calls_moved(landmark) }
     }
 
     // `where` and `try` change nothing.

@@ -1,6 +1,5 @@
 import ./ant
 import ./belief { Belief }
-import ./chart { Landmark }
 import ./exhaustive
 import ./grid { Direction, Stride }
 import ./samples { played, turn }

@@ -9,19 +9,51 @@ import ./survey { Survey }
 
 pub type Reckoning {
   pub readonly belief: Belief,
-  pub readonly trail: List<Belief>,  // the belief at the start of each run
+  pub readonly trail: List<Belief>,      // the belief at the start of each run
+  called_moved: [Bool; 4] = [false; 4],  // for each landmark
 }
 
 pub fn Reckoning.new() -> Reckoning { Reckoning { belief: Belief {}, trail: [] } }
+
+// Whether a smell has ever shown that this landmark isn't where the map has it. It can't move back.
+pub fn Reckoning.calls_moved(self, landmark: Landmark) -> Bool { @called_moved[Int(landmark)] }
 
 // Counts the journal's newest run.
 pub fn Reckoning.advance(edit self, journal: Journal) {
   require journal.entries.size == @trail.size + 1
 
+  claim @trail == old @trail + [old @belief]
+  claim if journal.has_smell() {
+    fits_a_smell(@belief.position, journal)
+      and Survey(journal).candidates.any(each => each.belief == @belief)
+  }
+
+  // A landmark is first called moved just when it's seen out of place during a smell.
+  claim every landmark: Landmark {
+    @calls_moved(landmark)
+      == ((old self).calls_moved(landmark)
+        or (journal.has_smell()
+          and is_misplaced(landmark, journal.in_sight(), @belief.position, journal.chart)))
+  }
+
   run = journal.entries[@trail.size].run
   @trail.push(@belief)
   @belief = @belief.after(run)
-  if certain_position(journal) is some(position) { @settle(position, journal) }
+  certain = certain_position(journal) else return
+  for index, sighting in journal.in_sight() {
+    invariant every landmark: Landmark {
+      @calls_moved(landmark)
+        == ((old self).calls_moved(landmark)
+          or is_misplaced(landmark, journal.in_sight()[..index], certain, journal.chart))
+    }
+
+    if sighting.thing is :landmark(landmark)
+        and implied_position(sighting, journal.chart) != certain {
+      @called_moved[Int(landmark)] = true
+    }
+  }
+
+  @settle(certain, journal)
 }
 
 // Moves the count to `position`. If some stride would have ended the last run there, adopts it too.
@@ -30,6 +62,7 @@ fn Reckoning.settle(edit self, position: Point, journal: Journal) {
   proved require if certain_position(journal) is some(certain) { position == certain }
 
   claim @belief.position == position and @trail == old @trail
+  claim @called_moved == old @called_moved
   claim if journal.has_smell() {
     Survey(journal).candidates.any(each => each.belief == @belief)
   }
@@ -41,6 +74,8 @@ fn Reckoning.settle(edit self, position: Point, journal: Journal) {
 
 // Counts with this stride from the start of the last run.
 pub fn Reckoning.assume(edit self, stride: Stride, journal: Journal) {
+  claim if journal.has_smell() { fits_a_smell(@belief.position, journal) }
+
   position = certain_position(journal) else @recount(stride, journal) else @belief.position
   @belief = Belief { position, stride }
 }
@@ -49,13 +84,17 @@ pub fn Reckoning.assume(edit self, stride: Stride, journal: Journal) {
 pub fn Reckoning.adopt(edit self, belief: Belief) { @belief = belief }
 
 // Why the player's correction isn't made.
-pub type Refusal = not_in_sight(Landmark) | ruled_out(smelled: Thing, certain: Point)
+pub type Refusal =
+  | not_in_sight(Landmark)
+  | ruled_out(smelled: Thing, certain: Point)
+  | moved(Landmark)
 
 pub fn Refusal.message(self) -> Text {
   match self {
     :not_in_sight(landmark) => "You can't see the {landmark.name} from here."
     :ruled_out(smelled, certain) =>
       "You smell {smelled.title()}, so you're certainly at {certain.label()}."
+    :moved(landmark) => "The {landmark.name} has been moved."
   }
 }
 
@@ -63,6 +102,9 @@ pub fn Refusal.message(self) -> Text {
 pub fn Reckoning.trust(edit self, landmark: Landmark, journal: Journal) {
   sighting = journal.in_sight().first_where(each => each.thing == :landmark(landmark))
     else fail Refusal.not_in_sight(landmark)
+
+  // During a smell, `correct` refuses a moved landmark for that reason instead.
+  if @calls_moved(landmark) and first_smell(journal) is none { fail Refusal.moved(landmark) }
   @correct(implied_position(sighting, journal.chart), journal)
 }
 
@@ -94,6 +136,21 @@ fn first_smell(journal: Journal) -> Sighting? {
 // The nest and the crumbs can't be moved, so they settle the matter.
 fn certain_position(journal: Journal) -> Point? {
   implied_position(try first_smell(journal), journal.chart)
+}
+
+// Whether the map has the thing where it's sensed, for an ant at `position`.
+spec fn fits(sighting: Sighting, position: Point, chart: Chart) -> Bool {
+  position.east + sighting.offset.east == chart.place(sighting.thing).east
+    and position.north + sighting.offset.north == chart.place(sighting.thing).north
+}
+
+spec fn is_misplaced(landmark: Landmark, seen: [Sighting], position: Point, chart: Chart) -> Bool {
+  seen.any(each => each.thing == :landmark(landmark) and not fits(each, position, chart))
+}
+
+spec fn fits_a_smell(position: Point, journal: Journal) -> Bool {
+  journal.in_sight()
+    .any(each => each.thing is not :landmark(_) and fits(each, position, journal.chart))
 }
 
 // The player's map and its legend, with a `?` at each of `queried` that nothing covers.
@@ -133,6 +190,7 @@ fn Reckoning.senses(self, journal: Journal) -> List<Text> {
   }
 
   for thing in chart.things {
+    if thing is :landmark(landmark) and @calls_moved(landmark) { continue }
     is_seen = journal.in_sight().any(sighting => sighting.thing == thing)
     if journal.chart.is_in_sight(thing, @belief.position) and not is_seen {
       lines.push("By your count, {thing.title()} should be here. It isn't!")
@@ -151,10 +209,14 @@ fn Reckoning.senses(self, journal: Journal) -> List<Text> {
 }
 
 fn Reckoning.interpret(self, sighting: Sighting, journal: Journal) -> Text {
+  // Smell or not, each sighting of a landmark that's been called moved says so, and no other does.
+  claim result.ends_with("moved!")
+    == (sighting.thing is :landmark(landmark) and @calls_moved(landmark))
+
   implied = implied_position(sighting, journal.chart)
   if sighting.thing is not :landmark(_) {
     "You smell {sighting.label()}, so you're certainly at {implied.label()}."
-  } else if certain_position(journal) is some(certain) and implied != certain {
+  } else if sighting.thing is :landmark(landmark) and @calls_moved(landmark) {
     "You see {sighting.label()}. It has been moved!"
   } else if implied == @belief.position {
     "You see {sighting.label()}, as your count expects."
