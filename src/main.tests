@@ -592,6 +592,19 @@ test "nothing can be taken back before the first run" with scenarios {
   })
 }
 
+test "back says when it's a trick that stops it" with scenarios {
+  refusal = """
+    That run had a trick, so it can't be taken back.
+    You have 2 tricks. Play one, or pass?
+    """
+  with_tool(() => {
+    pages = trickster_pages("--seed 3", ["back", "stilts", "back", "p", "back", "back", "quit"])
+    expect pages[1] == "No run can be taken back.\nYou have 3 tricks. Play one, or pass?\n"
+    expect pages[3] == "{refusal}\n" and pages[5] == pages[2] and pages[6] == pages[3]
+    expect pages[7] == trickster_pages("--seed 3", ["stilts", "quit"])[2]
+  })
+}
+
 test "two passes are taken back, and the trick before them stays" with scenarios {
   last_lines = """
       1                      nw 2   4W 4N      4W 4N
