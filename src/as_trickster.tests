@@ -24,6 +24,7 @@ test "refusals are explained, and Enter only passes once the tricks are spent" {
 }
 
 const no_way_back: Reply = :said(["No run can be taken back."])
+const had_a_trick: Reply = :said(["That run had a trick, so it can't be taken back."])
 
 test "back undoes one pass after another, and is refused before the first" {
   var side = AsTrickster(3, each(Level.all)), prompts = List<AsTrickster>()
@@ -47,7 +48,7 @@ test "back stops at the latest trick, which stays spent and on the record" {
   for line in ["p", each("stilts", "move rock n 2")] { expect side.respond(line) == :changed }
   tricked = copy side
   for line in ["p", "back"] { expect side.respond(line) == :changed }
-  expect side.respond("back") == no_way_back
+  expect side.respond("back") == had_a_trick
   expect side == tricked and side.game.tricks_left == 2
 }
 
@@ -128,7 +129,7 @@ test "a game with backs is the game without the runs that were taken back" {
       expect reply == :changed
       _ = kept.pop()
     } else {
-      expect reply == no_way_back
+      expect reply == if kept.is_empty() { no_way_back } else { had_a_trick }
     }
 
     var plain = copy start
