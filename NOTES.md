@@ -1,11 +1,8 @@
 # Notes
 
-## Open questions
-- Should `back` take back a run that had a trick? For now it's refused. The ticket for `back` doesn't mention tricks, and none of its cases takes one back. Giving the trick back would strike it from the record and the budget, against SPEC.md and rule 2. Keeping it spent would break rule 12. To allow it, rule 2 and SPEC.md would need an exception for a run that's taken back.
-
 ## Rules that must always hold
 1. The ant is always exactly where its steps and the strides in force have taken it.
-2. Every trick is recorded when it's played and counts against the budget. No stride changes and no landmark moves without one.
+2. Every trick is recorded when it's played and counts against the budget, for good. No stride changes and no landmark moves without one.
 3. The computer ant steers only by its count and what it has sensed.
 4. When I'm the ant, nothing gives a trick away before the ending, except what I sense.
 5. The computer never rules out the place where the ant really is, and never keeps one that no legal tricks could have led to.
@@ -46,6 +43,6 @@
 - The computer ant only announces a detour to a landmark that it expects to see, where it now thinks that landmark is.
 - Giving the ant its normal legs back costs a trick. Giving it the legs that it already has is refused.
 - A human ant's run takes half a second, so that the wait doesn't show whether there are tricks left. It takes longer only if the computer is still thinking, as it might be on a slow machine.
-- The trickster's `back` takes back the last run just when it was a pass and the game isn't over. So it goes no further than the prompt after the latest trick. Any other `back` gets `No run can be taken back.`, and `back` with anything after it is mistyped.
+- The trickster's `back` takes back the last run just when it was a pass and the game isn't over. So it goes no further than the prompt after the latest trick. When the last run had a trick, it gets `That run had a trick, so it can't be taken back.` Before the first run it gets `No run can be taken back.`, and `back` with anything after it is mistyped.
 - An empty line only passes once the trickster has no tricks left.
 - `quit`, or the end of the input, reveals the game so far and exits with 0.

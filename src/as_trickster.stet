@@ -47,12 +47,12 @@ fn AsTrickster.take_turn(edit self, trick: Trick?) {
 }
 
 // A trick stays on the record and counts against the budget, so only a pass can be taken back.
-fn AsTrickster.can_take_back(self) -> Bool {
-  not @is_over() and @game.turns.last() is some(turn) and turn.trick is none
-}
-
 fn AsTrickster.take_back(edit self) -> Reply {
-  if not @can_take_back() { return :said(["No run can be taken back."]) }
+  if @game.turns.last() is some(turn) and turn.trick is not none {
+    return :said(["That run had a trick, so it can't be taken back."])
+  }
+
+  if @game.turns.is_empty() or @is_over() { return :said(["No run can be taken back."]) }
   @game = @history.pop() else panic("the history has a game for every run")
   _ = @trail.pop()
   :changed
