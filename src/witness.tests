@@ -1,7 +1,7 @@
 // Reads a printed ending as a player would, and compares it with what was seen during the game.
 // It shares no code with the ending or the canvas.
 import ./belief { Belief }
-import ./chart { Landmark, things }
+import ./chart { Landmark }
 import ./duel { Duel, Turn }
 import ./grid { Direction, Point, Stride, nest }
 import ./samples { at }
@@ -97,7 +97,12 @@ fn marks(runs: [Seen], game: Duel) -> List<(Point, Text)> {
     }
   }
 
-  for thing in things { all.push((game.desert.place(thing), thing.symbol())) }
+  for landmark in Landmark.all {
+    all.push((game.desert.place(:landmark(landmark)), landmark.symbol))
+  }
+
+  all.push((nest, "H"))
+  for index, place in game.desert.crumbs { all.push((place, "{index + 1}")) }
   all.push((game.position, "@"))
   all
 }
