@@ -26,6 +26,7 @@
 - A seed gives the same map at every level, unless that map is drawn again because an ant that's left alone wouldn't get home in time.
 - Getting home on the very last run wins. Visiting the nest without all the crumbs doesn't end the game or cool the ant.
 - The desert has no edge, and nothing blocks a run or a moved landmark. The map zooms out when it has to.
+- On every map, zoomed out or not, the nest and the crumbs cover a landmark, and `@` covers everything.
 - A crumb's spot can still be smelled after the crumb is taken.
 - Smelling the nest or a crumb corrects a human ant's count by itself. A landmark only does so after `trust`. If the corrected place fits the last run at another stride, the count adopts that stride. During a smell, if `where` doesn't list the legs that a run, a `trust` or an `at` would leave, the count takes those of number 1.
 - While the ant smells the nest or a crumb's spot, a `trust` or an `at` that would move the count off the certain place is refused, in one line that names the first smelled thing on the screen. Trusting a landmark that's out of sight is refused for that instead. Nothing is smelled before the first run.

@@ -17,8 +17,11 @@ pub fn Canvas.new() -> Canvas { Canvas { marks: [] } }
 // A later mark covers an earlier one.
 pub fn Canvas.mark(edit self, place: Point, symbol: Str) { @marks.push(Mark { place, symbol }) }
 
+// The landmarks go first, so that the nest and the crumbs cover them.
 pub fn Canvas.mark_things(edit self, chart: Chart) {
-  for thing in things { @mark(chart.place(thing), thing.symbol()) }
+  for thing in things.sorted_by(each => each is not :landmark(_)) {
+    @mark(chart.place(thing), thing.symbol())
+  }
 }
 
 // Shows every mark, and zooms out if that's the only way to.
