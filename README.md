@@ -9,7 +9,7 @@ A navigation duel for the terminal. A desert ant has to gather three crumbs and 
     tmp/main --role ant --level easy                # easy, fair or hard
     tmp/main --role trickster --seed 3              # a seed repeats a game
 
-The game begins by printing its rules and commands. As the ant, type a run such as `ne 4`. Long runs save time, but on the wrong legs they leave you far from where you think you are, so stop by a landmark now and then, and `trust rock` if you believe it. While you smell the nest or a crumb's spot, your place is certain, and the game keeps your count there. It also takes your count off legs that `where` rules out, unless you `assume` them. When `where` lists several legs, your count's may still be wrong. If a smell shows that a landmark in sight has been moved, the game remembers that, and won't let you trust it. As the trickster, you see each run coming, and answer with `pass`, `stilts`, `stumps`, `normal` or `move rock ne 3`.
+The game begins by printing its rules and commands. As the ant, type a run such as `ne 4`. Long runs save time, but on the wrong legs they leave you far from where you think you are, so stop by a landmark now and then, and `trust rock` if you believe it. While you smell the nest or a crumb's spot, your place is certain, and the game keeps your count there. It also takes your count off legs that `where` rules out, unless you `assume` them. When `where` lists several legs, your count's may still be wrong. If a smell shows that a landmark in sight has been moved, the game remembers that, and won't let you trust it. As the trickster, you see each run coming, and answer with `pass`, `stilts`, `stumps`, `normal` or `move rock ne 3`. Once the computer ant has worked out its place and legs, and that your tricks are spent, it wins if any runs can.
 
 If you pass once too often as the trickster, `back` takes back the ant's last run and returns you to the prompt before it. Type it again to go further back. A trick is spent for good, so a run that had one can't be taken back, and nor can any run before it. The ending is final, and leaves out the runs that were taken back.
 
@@ -70,7 +70,8 @@ The proofs are about the game's own record of what happened. They don't cover re
 - **The secret.** When you're the ant, two games with the same map and time limit show you the same text until the ending, as long as you type and sense the same in both. So no screen or reply gives a trick away. You can't move once you've seen the ending. The half-second wait that hides the computer's thinking is only tested, and a slow or busy machine can overrun it.
 - **Your moves.** Until the game ends, the run or the allowed trick that you type is the one that's recorded, and a pass records no trick. This includes reading moves in the forms `ne 4`, `stilts`, `move rock ne 3`, `pass` and `p`.
 - **Refusals.** A line that's refused changes neither the game nor your count.
-- **The smell.** While you smell the nest or a crumb's spot, your count is where you really are. An `at` is refused just when you have such a smell and are really somewhere else. A `trust` is refused just when the landmark is out of sight, or you have such a smell and the landmark has been moved.
+- **The smell.** While you smell the nest or a crumb's spot, your count is where you really are. Its place and legs are also on `where`'s list after any run, or any `trust`, `at` or `pick` that's accepted. An `at` is refused just when you have such a smell and are really somewhere else. A `trust` is refused just when the landmark is out of sight, or has been called moved, or you have such a smell and the landmark has been moved.
+- **"It has been moved!"** The game calls a landmark moved once you've seen it out of place during a smell. It only does so if the landmark really has been, and never goes back on that. The sentence for a sighting ends in "moved!" just when it's of such a landmark. The rest of the screen is only tested.
 - **The list in `where`.** The game first searches for the ways that you could have come, and that search is only tested. The list then has each place and legs that it found, once, in order, with the fewest tricks that it found for them. While you smell the nest or a crumb's spot, no place but your true one is listed.
 - **`where`, `pick` and `try`.** `where` and `try` change nothing. A `pick` is accepted just when its number is on the whole list. It gives your count that place and those legs, and changes nothing else.
 - **`back`.** Plain `back` is accepted just when the last run was a pass and the game isn't over. It leaves the game exactly as it was before that pass. Nothing that the trickster types gives a trick back, strikes one from the record, or changes a game that's over.
@@ -87,7 +88,8 @@ The proofs don't rule out a crash or an endless loop. `stet prove --list-claims`
 
 - The computer tracks just the places that the ant could be in, so it never rules out the true one. Tests compare it with a slow model that plays every legal trick.
 - `where all` has the place and legs that you really have, and only those that legal tricks could have led to. Its tricks are the fewest, and a landmark that it says has been moved really has been. Tests compare it with the same slow model, and with the true game.
+- The computer ant never throws away a sure win, and only leaves its usual run to save one. Tests compare it with a slow model that makes every run from every stop, and time its replies.
 - Where `try` says that a run would stop and what's there, and that the three commands each answer within a second at the end of a long easy game.
 - The ending's table and picture. Tests play games from both sides, and compare every row and every drawn cell with what the screen said was believed and with where the ant really stopped.
-- The rest of how a human ant's count is kept and corrected: its legs, except after a `pick`, and where a run, a `trust` or an `assume` puts it when nothing is smelled.
-- How well the computer plays, the maps, passing lines to and from the terminal, and the wording of all that's printed.
+- The rest of how a human ant's count is kept and corrected: which legs it takes, except after a `pick`, and where a run, a `trust` or an `assume` puts it when nothing is smelled.
+- How well the computer plays otherwise, the maps and what covers what on them, passing lines to and from the terminal, and the wording of all that's printed.
