@@ -112,13 +112,8 @@ test "a game with a run taken back still ends at once, and for good" with scenar
 
 test "the ant has no back" with scenarios {
   transcript = """
-    > nw 3
-    You sense nothing but sand.
-    That run ends at 3W 3N on stumps, 6W 6N on normal legs, 9W 9N on stilts.
-    You believe you're at 6W 6N, on normal legs.
-    From there, crumb 1 is 7W 1N, crumb 2 is 16E 5S, crumb 3 is 5W 11S.
     > back
     Give a direction and 1 to 12 steps, as in "ne 4", or "help".
     """
-  with_tool(() => expect_transcript(182, transcript))
+  with_tool(() => expect_transcript(182, transcript, after: ["nw 3"]))
 }

@@ -4,34 +4,14 @@ import ./terminal { expect_transcript, with_tool }
 
 test "the moved twig can't be trusted beside the nest" with scenarios {
   transcript = """
-    > nw 3
-    You sense nothing but sand.
-    That run ends at 3W 3N on stumps, 6W 6N on normal legs, 9W 9N on stilts.
-    You believe you're at 6W 6N, on normal legs.
-    From there, crumb 1 is 7W 1N, crumb 2 is 16E 5S, crumb 3 is 5W 11S.
-    > se 2
-    You smell the nest (1E 1S away), so you're certainly at 1W 1N.
-    You see the twig (1N away). It has been moved!
-    You believe you're at 1W 1N, on stumps.
-    From there, crumb 1 is 12W 6N, crumb 2 is 11E, crumb 3 is 10W 6S.
     > trust twig
     You smell the nest, so you're certainly at 1W 1N.
     """
-  with_tool(() => expect_transcript(182, transcript))
+  with_tool(() => expect_transcript(182, transcript, after: ["nw 3", "se 2"]))
 }
 
 test "a landmark that's been called moved stays so, and can't be trusted" with scenarios {
   transcript = """
-    > nw 3
-    You sense nothing but sand.
-    That run ends at 3W 3N on stumps, 6W 6N on normal legs, 9W 9N on stilts.
-    You believe you're at 6W 6N, on normal legs.
-    From there, crumb 1 is 7W 1N, crumb 2 is 16E 5S, crumb 3 is 5W 11S.
-    > se 2
-    You smell the nest (1E 1S away), so you're certainly at 1W 1N.
-    You see the twig (1N away). It has been moved!
-    You believe you're at 1W 1N, on stumps.
-    From there, crumb 1 is 12W 6N, crumb 2 is 11E, crumb 3 is 10W 6S.
     > trust twig
     You smell the nest, so you're certainly at 1W 1N.
     > sw 1
@@ -54,21 +34,11 @@ test "a landmark that's been called moved stays so, and can't be trusted" with s
     > trust twig
     The twig has been moved.
     """
-  with_tool(() => expect_transcript(182, transcript))
+  with_tool(() => expect_transcript(182, transcript, after: ["nw 3", "se 2"]))
 }
 
 test "a landmark that's been called moved isn't missed at its old place" with scenarios {
   transcript = """
-    > nw 3
-    You sense nothing but sand.
-    That run ends at 3W 3N on stumps, 6W 6N on normal legs, 9W 9N on stilts.
-    You believe you're at 6W 6N, on normal legs.
-    From there, crumb 1 is 7W 1N, crumb 2 is 16E 5S, crumb 3 is 5W 11S.
-    > se 2
-    You smell the nest (1E 1S away), so you're certainly at 1W 1N.
-    You see the twig (1N away). It has been moved!
-    You believe you're at 1W 1N, on stumps.
-    From there, crumb 1 is 12W 6N, crumb 2 is 11E, crumb 3 is 10W 6S.
     > sw 4
     You sense nothing but sand.
     That run ends at 5W 3S on stumps, 9W 7S on normal legs, 13W 11S on stilts.
@@ -77,5 +47,5 @@ test "a landmark that's been called moved isn't missed at its old place" with sc
     > trust twig
     You can't see the twig from here.
     """
-  with_tool(() => expect_transcript(182, transcript))
+  with_tool(() => expect_transcript(182, transcript, after: ["nw 3", "se 2"]))
 }

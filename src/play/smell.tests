@@ -3,7 +3,8 @@
 import server/scenarios
 import ./terminal { expect_transcript, with_tool }
 
-test "beside the nest, only the certain place and other legs are accepted" with scenarios {
+// The other tests of seed 182 start after one or both of these runs.
+test "a smell corrects a count that has gone wrong, and shows up a moved twig" with scenarios {
   transcript = """
     > nw 3
     You sense nothing but sand.
@@ -15,6 +16,12 @@ test "beside the nest, only the certain place and other legs are accepted" with 
     You see the twig (1N away). It has been moved!
     You believe you're at 1W 1N, on stumps.
     From there, crumb 1 is 12W 6N, crumb 2 is 11E, crumb 3 is 10W 6S.
+    """
+  with_tool(() => expect_transcript(182, transcript))
+}
+
+test "beside the nest, only the certain place and other legs are accepted" with scenarios {
+  transcript = """
     > at 9e 9n
     You smell the nest, so you're certainly at 1W 1N.
     > trust rock
@@ -30,7 +37,7 @@ test "beside the nest, only the certain place and other legs are accepted" with 
     You believe you're at 1W 1N, on stilts.
     From there, crumb 1 is 12W 6N, crumb 2 is 11E, crumb 3 is 10W 6S.
     """
-  with_tool(() => expect_transcript(182, transcript))
+  with_tool(() => expect_transcript(182, transcript, after: ["nw 3", "se 2"]))
 }
 
 test "a refusal names the crumb that's smelled, and the game goes on" with scenarios {
@@ -103,16 +110,6 @@ test "the count can go anywhere before the first run, and over bare sand" with s
 
 test "the count is free again once the smell is left behind" with scenarios {
   transcript = """
-    > nw 3
-    You sense nothing but sand.
-    That run ends at 3W 3N on stumps, 6W 6N on normal legs, 9W 9N on stilts.
-    You believe you're at 6W 6N, on normal legs.
-    From there, crumb 1 is 7W 1N, crumb 2 is 16E 5S, crumb 3 is 5W 11S.
-    > se 2
-    You smell the nest (1E 1S away), so you're certainly at 1W 1N.
-    You see the twig (1N away). It has been moved!
-    You believe you're at 1W 1N, on stumps.
-    From there, crumb 1 is 12W 6N, crumb 2 is 11E, crumb 3 is 10W 6S.
     > s 5
     You see the cactus (3E 2S away), as your count expects.
     That run ends at 1W 4S on stumps, 1W 9S on normal legs, 1W 14S on stilts.
@@ -125,7 +122,7 @@ test "the count is free again once the smell is left behind" with scenarios {
     You believe you're at 0, on stumps.
     From there, crumb 1 is 13W 7N, crumb 2 is 10E 1N, crumb 3 is 11W 5S.
     """
-  with_tool(() => expect_transcript(182, transcript))
+  with_tool(() => expect_transcript(182, transcript, after: ["nw 3", "se 2"]))
 }
 
 test "a smell takes the count off legs that where rules out" with scenarios {

@@ -7,17 +7,17 @@ import /src/session { Level }
 pub fn with_tool(scene: fn()) { scenarios.run(main.main, autostart: false, scene) }
 
 // Types the transcript's lines that begin with "> ", and expects the others in reply. The pictures
-// and the lines on the heat are left out.
-pub fn expect_transcript(seed: Int, transcript: Str, level: Level = :fair) {
-  typed = transcript.lines().filter_map(line => line.strip_prefix("> "))
+// and the lines on the heat are left out. The transcript starts `after` those lines are typed.
+pub fn expect_transcript(seed: Int, transcript: Str, level: Level = :fair, after: [Str] = []) {
+  typed = after + transcript.lines().filter_map(line => line.strip_prefix("> "))
   options = "--role ant --seed {seed} --level {level.name}"
   ended = run_command(options, input: "{typed.join("\n")}\nquit\n")
   pages = ended.stdout.split_text("Your run?\n").list()
   expect ended.exit_code == 0 and pages.size == typed.size + 2
 
   var shown = List<Text>()
-  for index, line in typed {
-    shown.push("> {line}")
+  for index in after.size..typed.size {
+    shown.push("> {typed[index]}")
     for reply in pages[index + 1].lines() {
       if not (reply.is_empty() or reply.starts_with(" ") or reply.starts_with("It's ")) {
         shown.push(reply)

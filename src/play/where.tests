@@ -4,11 +4,6 @@ import ./terminal { expect_transcript, with_tool }
 
 test "a player looks at three places, tries a run, and picks one" with scenarios {
   transcript = """
-    > nw 3
-    You sense nothing but sand.
-    That run ends at 3W 3N on stumps, 6W 6N on normal legs, 9W 9N on stilts.
-    You believe you're at 6W 6N, on normal legs.
-    From there, crumb 1 is 7W 1N, crumb 2 is 16E 5S, crumb 3 is 5W 11S.
     > where
     1. 6W 6N on normal legs (needs no tricks)
     2. 9W 9N on stilts (needs 1 trick)
@@ -29,7 +24,7 @@ test "a player looks at three places, tries a run, and picks one" with scenarios
     You believe you're at 1W 3N, on stumps.
     From there, crumb 1 is 12W 4N, crumb 2 is 11E 2S, crumb 3 is 10W 8S.
     """
-  with_tool(() => expect_transcript(182, transcript))
+  with_tool(() => expect_transcript(182, transcript, after: ["nw 3"]))
 }
 
 test "before the first run there's only the nest, and mistakes are refused" with scenarios {
@@ -68,16 +63,6 @@ test "before the first run there's only the nest, and mistakes are refused" with
 
 test "where knows that only stumps fit, and try leaves out the moved twig" with scenarios {
   transcript = """
-    > nw 3
-    You sense nothing but sand.
-    That run ends at 3W 3N on stumps, 6W 6N on normal legs, 9W 9N on stilts.
-    You believe you're at 6W 6N, on normal legs.
-    From there, crumb 1 is 7W 1N, crumb 2 is 16E 5S, crumb 3 is 5W 11S.
-    > se 2
-    You smell the nest (1E 1S away), so you're certainly at 1W 1N.
-    You see the twig (1N away). It has been moved!
-    You believe you're at 1W 1N, on stumps.
-    From there, crumb 1 is 12W 6N, crumb 2 is 11E, crumb 3 is 10W 6S.
     > where
     1. 1W 1N on stumps (needs 2 tricks)
     The twig has been moved.
@@ -85,7 +70,7 @@ test "where knows that only stumps fit, and try leaves out the moved twig" with 
     > try sw 2
     1. stops at 3W 1S, where the map shows only sand
     """
-  with_tool(() => expect_transcript(182, transcript))
+  with_tool(() => expect_transcript(182, transcript, after: ["nw 3", "se 2"]))
 }
 
 test "a landmark that's never been seen is known to have been moved" with scenarios {
