@@ -44,38 +44,13 @@ test "each correction that's typed reaches the count" {
   }
 }
 
-fn after_typing(seed: Int, lines: [Str]) -> AsAnt {
-  var side = AsAnt(seed, :fair)
-  for line in lines { _ = side.respond(line) }
-  side
-}
-
-test "a correction can't move the count away from the nest that's smelled" {
-  var side = after_typing(182, ["nw 3", "se 2"])
-  reply = side.respond(each("trust twig", "at 9e 9n"))
-  expect side.screen().has("You smell the nest (1E 1S away), so you're certainly at 1W 1N.")
-  expect side.screen().has("You believe you're at 1W 1N, on stumps.")
-  expect reply == :said(["You smell the nest, so you're certainly at 1W 1N."])
-}
-
 test "a refused correction leaves the game, the count and the legs as they were" {
-  start = after_typing(53, ["e 5", "n 1", "assume stilts"])
-  var side = copy start
-  expect side.respond(each("trust bush", "at 5e 1n", "at 10e 2n", "at 0"))
-    == :said(["You smell crumb 2, so you're certainly at 10E 1N."])
+  var side = resumed([turn(:west, 1, :move(:cactus, :east, 4))])
+  expect side.respond("assume stilts") == :changed
+  start = copy side
+  expect side.respond(each("trust cactus", "at 6w", "at 2w 1n", "at 0"))
+    == :said(["You smell the nest, so you're certainly at 2W."])
   expect side.game == start.game and side.count == start.count
-}
-
-test "a correction to the certain place is made, and adopts the stride that fits" {
-  var side = after_typing(148, ["se 4", "assume stilts"])
-  expect side.respond(each("trust rock", "at 8e 8s")) == :changed
-  expect side.screen().has("You believe you're at 8E 8S, on normal legs.")
-}
-
-test "a landmark that a smell contradicts is said to have been moved" {
-  screen = after_typing(182, ["nw 3", "se 2"]).screen()
-  expect screen.filter(line => line.starts_with("You see"))
-    == ["You see the twig (1N away). It has been moved!"]
 }
 
 // An imagined ant that searched for a sure win would have the last trick held back until later.
@@ -87,8 +62,9 @@ test "the computer ant's endgame doesn't change the tricks that a player meets" 
 }
 
 test "where and try change nothing" {
-  start = after_typing(182, ["nw 3", "at 4e"])
-  var side = copy start
+  var side = resumed([turn(:northwest, 3, :legs(:stumps))])
+  expect side.respond("at 4e") == :changed
+  start = copy side
   expect side.respond(each("where", "where all", "try se 2")) is :said(_)
   expect side.game == start.game and side.count == start.count
 }

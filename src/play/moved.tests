@@ -2,14 +2,6 @@
 import server/scenarios
 import ./terminal { expect_transcript, with_tool }
 
-test "the moved twig can't be trusted beside the nest" with scenarios {
-  transcript = """
-    > trust twig
-    You smell the nest, so you're certainly at 1W 1N.
-    """
-  with_tool(() => expect_transcript(182, transcript, after: ["nw 3", "se 2"]))
-}
-
 test "a landmark that's been called moved stays so, and can't be trusted" with scenarios {
   transcript = """
     > trust twig

@@ -20,6 +20,19 @@ test "a smell corrects a count that has gone wrong, and shows up a moved twig" w
   with_tool(() => expect_transcript(182, transcript))
 }
 
+test "a correction can't move the count away from the nest that's smelled" with scenarios {
+  transcript = """
+    > {each("trust twig", "at 9e 9n")}
+    You smell the nest, so you're certainly at 1W 1N.
+    > map
+    You smell the nest (1E 1S away), so you're certainly at 1W 1N.
+    You see the twig (1N away). It has been moved!
+    You believe you're at 1W 1N, on stumps.
+    From there, crumb 1 is 12W 6N, crumb 2 is 11E, crumb 3 is 10W 6S.
+    """
+  with_tool(() => expect_transcript(182, transcript, after: ["nw 3", "se 2"]))
+}
+
 test "beside the nest, only the certain place and other legs are accepted" with scenarios {
   transcript = """
     > at 9e 9n
@@ -71,6 +84,19 @@ test "a refusal names the crumb that's smelled, and the game goes on" with scena
   with_tool(() => expect_transcript(53, transcript))
 }
 
+test "a refusal keeps the legs that were assumed" with scenarios {
+  transcript = """
+    > {each("trust bush", "at 5e 1n", "at 10e 2n", "at 0")}
+    You smell crumb 2, so you're certainly at 10E 1N.
+    > map
+    You smell crumb 2 (2N away), so you're certainly at 10E 1N.
+    You see the bush (2S away). It has been moved!
+    You believe you're at 10E 1N, on stilts.
+    From there, crumb 1 is 2E 8S, crumb 2 is 2N, crumb 3 is 20W 6S.
+    """
+  with_tool(() => expect_transcript(53, transcript, after: ["e 5", "n 1", "assume stilts"]))
+}
+
 test "an unmoved landmark can be trusted beside a crumb" with scenarios {
   transcript = """
     > se 4
@@ -87,6 +113,17 @@ test "an unmoved landmark can be trusted beside a crumb" with scenarios {
     You smell crumb 1, so you're certainly at 8E 8S.
     """
   with_tool(() => expect_transcript(148, transcript))
+}
+
+test "a correction to the certain place is made, and adopts the stride that fits" with scenarios {
+  transcript = """
+    > {each("trust rock", "at 8e 8s")}
+    You smell crumb 1 (2E 1N away), so you're certainly at 8E 8S.
+    You see the rock (3W 1N away), as your count expects.
+    You believe you're at 8E 8S, on normal legs.
+    From there, crumb 1 is 2E 1N, crumb 2 is 3E 16N, crumb 3 is 20W 12N.
+    """
+  with_tool(() => expect_transcript(148, transcript, after: ["se 4", "assume stilts"]))
 }
 
 test "the count can go anywhere before the first run, and over bare sand" with scenarios {
