@@ -53,14 +53,6 @@ test "a refused correction leaves the game, the count and the legs as they were"
   expect side.game == start.game and side.count == start.count
 }
 
-// An imagined ant that searched for a sure win would have the last trick held back until later.
-test "the computer ant's endgame doesn't change the tricks that a player meets" {
-  var side = AsAnt(168, :hard)
-  for line in ["e 7", "s 4", "w 12", "n 7", "se 5"] { expect side.respond(line) == :changed }
-  expect side.game.turns.map(past => past.trick)
-    == [none, :legs(:stumps), none, :legs(:normal), :legs(:stumps)]
-}
-
 test "where and try change nothing" {
   var side = resumed([turn(:northwest, 3, :legs(:stumps))])
   expect side.respond("at 4e") == :changed

@@ -46,3 +46,9 @@ pub fn trickster_pages(options: Str, typed: [Text]) -> List<Text> {
   pages.push(page)
   pages
 }
+
+// Expects these lines below the heading of the ending's table, and nothing after them.
+pub fn expect_ending(options: Str, input: Str, last_lines: Str) {
+  ended = run_command(options, input: input)
+  expect ended.exit_code == 0 and ended.stdout.ends_with("Off by\n{last_lines}\n")
+}
