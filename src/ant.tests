@@ -3,17 +3,9 @@ import ./duel { Duel, Turn }
 import ./exhaustive
 import ./flood
 import ./journal { Entry }
+import ./rehearsal { left_alone }
 import ./samples { played, random_trick, tour, turn }
 import ./trick { Trick }
-
-fn left_alone(take start: Duel) -> Duel {
-  var game = start
-  while game.journal.outcome() is none {
-    game.play(Turn { trick: none, run: plan(game.journal).run })
-  }
-
-  game
-}
 
 test "left alone, it gets home with few runs wasted" (seed: u64) {
   var rng = random.new(seed)

@@ -2,7 +2,7 @@ import ./ant
 import ./belief { Belief }
 import ./exhaustive
 import ./grid { Direction, Stride }
-import ./samples { played, turn }
+import ./samples { counted, turn }
 import ./trick { Trick }
 import ./witness { Seen }
 
@@ -23,12 +23,7 @@ test "an ant that runs for the horizon overheats" {
 
 // Plays the turns as they're given, in place of the computer's own tricks.
 fn resumed(turns: [Turn]) -> AsAnt {
-  var game = played([]), count = Reckoning()
-  for next in turns {
-    game.play(next)
-    count.advance(game.journal)
-  }
-
+  (count, game) = counted(turns)
   AsAnt { game, count, rng: random.new(0) }
 }
 

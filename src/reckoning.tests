@@ -1,20 +1,13 @@
 import random
 import ./duel { Duel, Turn }
-import ./grid { Direction, Run, nest }
-import ./samples { at, played, random_trick, sample_chart, tour, turn }
+import ./grid { Direction, Run }
+import ./samples { at, counted, played, sample_chart, tour, turn, wander }
 import ./trick { Trick }
 
-fn after(first: Turn) -> (Reckoning, Journal) {
-  known = played([first]).journal
-  var count = Reckoning()
-  count.advance(known)
-  (count, known)
-}
-
 test "over bare sand, the count knows nothing of the stilts" {
-  (count, known) = after(turn(:south, 4, :legs(:stilts)))
+  (count, game) = counted([turn(:south, 4, :legs(:stilts))])
   expect count.belief == Belief { position: at(0, -8) }
-  expect count.screen(known).last_items(5) == [
+  expect count.screen(game.journal).last_items(5) == [
     "You sense nothing but sand.",
     "That run ends at 4S on stumps, 8S on normal legs, 12S on stilts.",
     "It's 44 C, with 11 runs left. Crumbs gathered: 0 of 3.",
@@ -24,34 +17,36 @@ test "over bare sand, the count knows nothing of the stilts" {
 }
 
 test "a crumb corrects the position and the stride" {
-  (count, known) = after(turn(:east, 4, :legs(:stilts)))
+  (count, game) = counted([turn(:east, 4, :legs(:stilts))])
   expect count.belief == Belief { position: at(12, 0), stride: :stilts }
-  expect count.screen(known).has("You smell crumb 1 (right here), so you're certainly at 12E.")
-  expect count.screen(known).has("You pick up crumb 1!")
+  expect count.screen(game.journal)
+    .has("You smell crumb 1 (right here), so you're certainly at 12E.")
+  expect count.screen(game.journal).has("You pick up crumb 1!")
 }
 
 test "something that should be in sight is missed" {
-  (count, known) = after(turn(:east, 6, :legs(:stilts)))
-  expect count.screen(known).has("By your count, crumb 1 should be here. It isn't!")
+  (count, game) = counted([turn(:east, 6, :legs(:stilts))])
+  expect count.screen(game.journal).has("By your count, crumb 1 should be here. It isn't!")
 }
 
 test "a landmark is only believed when the player trusts it" {
-  (start, known) = after(turn(:west, 3, :move(:cactus, :east, 3)))
+  (start, game) = counted([turn(:west, 3, :move(:cactus, :east, 3))])
   expect start.belief.position == at(-6, 0)
-  expect start.screen(known).has("You see the cactus (1E away)! Unless it has moved, you're at 9W.")
+  expect start.screen(game.journal)
+    .has("You see the cactus (1E away)! Unless it has moved, you're at 9W.")
 
   var count = copy start
-  expect count.trust(:rock, known) fails :not_in_sight(:rock)
-  count.trust(:cactus, known)
+  expect count.trust(:rock, game.journal) fails :not_in_sight(:rock)
+  count.trust(:cactus, game.journal)
   expect count.belief == Belief { position: at(-9, 0), stride: :stilts }
-  count.assume(:normal, known)
+  count.assume(:normal, game.journal)
   expect count == start
 }
 
 test "assuming other legs doesn't move the count away from a crumb that's smelled" {
-  (start, known) = after(turn(:east, 4, :legs(:stilts)))
+  (start, game) = counted([turn(:east, 4, :legs(:stilts))])
   var count = copy start
-  count.assume(:stumps, known)
+  count.assume(:stumps, game.journal)
   expect count.belief == Belief { position: at(12, 0), stride: :stumps }
 }
 
@@ -62,17 +57,12 @@ fn by_the_rock(stop: Point, trick: Trick?) -> (Reckoning, Duel) {
   chart.landmarks[Int(Landmark.rock)] = at(5, 0)
   chart.crumbs[0] = at(10, 0)
 
-  var game = Duel(chart, 12), count = Reckoning()
-  for next in [
+  turns = [
     turn(:northwest, 3, :legs(:stumps)),
     turn(:east, stop.east + 3),
     turn(:south, 3 - stop.north, trick),
-  ] {
-    game.play(next)
-    count.advance(game.journal)
-  }
-
-  (count, game)
+  ]
+  counted(turns, chart)
 }
 
 test "a landmark is called moved, or offers a place, just when the smells allow it" {
@@ -123,12 +113,8 @@ fn is_missed(count: Reckoning, landmark: Landmark, known: Journal) -> Bool {
 // The landmarks ring the nest, and the ant stays among them, in and out of its smell.
 test "a landmark is only called moved if it has been, and from then on" (seed: u64) {
   chart = Chart { ..sample_chart, landmarks: [at(5, 0), at(0, -5), at(-5, 0), at(-5, 5)] }
-  var rng = random.new(seed), game = Duel(chart, 14), count = Reckoning()
-  var called_moved = Set<Landmark>()
-  while game.journal.outcome() is none {
-    next = turn(Direction.all[rng.below(8)], rng.between(1, 3), random_trick(edit rng))
-    if game.position.after(next.run, game.stride).distance(nest) > 5 { continue }
-    game.play(next) catch _ { continue }
+  var rng = random.new(seed), count = Reckoning(), called_moved = Set<Landmark>()
+  for game in wander(Duel(chart, 14), edit rng, longest: 3, radius: 5) {
     count.advance(game.journal)
 
     screen = count.screen(game.journal)
@@ -166,7 +152,6 @@ test "left alone, the count is always right" (runs: List<Run>) {
 }
 
 test "with every crumb gathered, it gives the way home" {
-  var count = Reckoning()
-  for runs in 1..=3 { count.advance(played(tour[..runs]).journal) }
-  expect count.screen(played(tour[..3]).journal).last() == "From there, the nest is 8S."
+  (count, game) = counted(tour[..3])
+  expect count.screen(game.journal).last() == "From there, the nest is 8S."
 }

@@ -17,7 +17,7 @@ pub fn play_out(start: Duel, plan: fn(Journal) -> Plan) -> Duel {
   game
 }
 
-fn left_alone(start: Duel) -> Duel { play_out(start, ant.plan) }
+pub fn left_alone(start: Duel) -> Duel { play_out(start, ant.plan) }
 
 // On about one map in a million, the ant's detours alone use up the spare runs. That map is drawn
 // again.

@@ -3,7 +3,7 @@ import ./chart { Chart }
 import ./duel { Duel, Turn }
 import ./exhaustive
 import ./grid { Direction, Point, Steps, Stride, nest }
-import ./samples { at, played, random_trick, turn }
+import ./samples { at, counted, played, turn, wander }
 
 fn surveyed(turns: [Turn]) -> Survey { Survey(played(turns).journal) }
 
@@ -59,16 +59,10 @@ fn expect_exact(game: Duel) {
   expect moved.all(landmark => game.has_moved(landmark))
 }
 
-// The ant is kept on the map, where it meets the landmarks again and again.
 test "it agrees with playing every legal trick, and with the truth" (seed: u64) {
   var rng = random.new(seed)
-  var game = Duel(Chart.scatter(edit rng), 10)
-  while game.journal.outcome() is none {
-    next = turn(Direction.all[rng.below(8)], rng.between(1, 6), random_trick(edit rng))
-    if game.position.after(next.run, game.stride).distance(nest) > 14 { continue }
-    game.play(next) catch _ { continue }
-    expect_exact(game)
-  }
+  start = Duel(Chart.scatter(edit rng), 10)
+  for game in wander(start, edit rng) { expect_exact(game) }
 }
 
 test "it's as exact however far the ant strays" (turns: List<Turn>) {
@@ -93,15 +87,9 @@ test "it's as exact after every move of a landmark that the ant then circles" {
   }
 }
 
-// The count of a player who has corrected nothing.
-fn counted(turns: [Turn]) -> Reckoning {
-  var count = Reckoning()
-  for runs in 1..=turns.size { count.advance(played(turns[..runs]).journal) }
-  count
-}
-
 fn reported(turns: [Turn], lists_all: Bool = false) -> List<Text> {
-  report(played(turns).journal, counted(turns), lists_all)
+  (count, game) = counted(turns)
+  report(game.journal, count, lists_all)
 }
 
 test "where widens the map to draw each place, and the count covers its own" {
@@ -143,10 +131,10 @@ test "where widens the map to draw each place, and the count covers its own" {
 fn marks_drawn(lines: [Text]) -> Int { lines.sum(line => line.count("?")) - 1 }
 
 test "a thing covers a place's mark" {
-  turns = [turn(:west, 4, :move(:cactus, :north, 6))]
-  var count = counted(turns)
-  count.correct(at(1, 1), played(turns).journal)
-  lines = report(played(turns).journal, count, false)
+  (start, game) = counted([turn(:west, 4, :move(:cactus, :north, 6))])
+  var count = copy start
+  count.correct(at(1, 1), game.journal)
+  lines = report(game.journal, count, false)
   expect lines.has("2. 8W on normal legs (needs 1 trick)")
   expect lines.has("   0 .   ?   .   C   .   ?   .   H   .   .   .   .   .   1   .")
 }

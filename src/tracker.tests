@@ -2,7 +2,7 @@ import random
 import ./belief { Belief }
 import ./duel { Duel }
 import ./exhaustive
-import ./samples { at, played, random_trick, turn }
+import ./samples { at, played, turn, wander }
 import ./trick { Trick }
 
 fn places(game: Duel) -> List<Point> { positions(track(game.journal)).map(((place, _)) => place) }
@@ -49,26 +49,16 @@ test "once three tricks are certain, the count can be trusted" {
   expect places(game) == [at(-15, 8)]
 }
 
-// The ant is kept on the map, where it meets the landmarks again and again.
 test "the truth is never ruled out" (seed: u64) {
   var rng = random.new(seed)
-  var game = Duel(Chart.scatter(edit rng), 24)
-  while game.journal.outcome() is none {
-    next = turn(Direction.all[rng.below(8)], rng.between(1, 6), random_trick(edit rng))
-    if game.position.after(next.run, game.stride).distance(nest) > 14 { continue }
-    game.play(next) catch _ { continue }
-    expect_truth_is_tracked(game)
-  }
+  start = Duel(Chart.scatter(edit rng), 24)
+  for game in wander(start, edit rng) { expect_truth_is_tracked(game) }
 }
 
 test "it keeps just the places and strides that legal tricks could lead to" (seed: u64) {
   var rng = random.new(seed)
-  var game = Duel(Chart.scatter(edit rng), 10)
-  while game.journal.outcome() is none {
-    next = turn(Direction.all[rng.below(8)], rng.between(1, 6), random_trick(edit rng))
-    if game.position.after(next.run, game.stride).distance(nest) > 14 { continue }
-    game.play(next) catch _ { continue }
-
+  start = Duel(Chart.scatter(edit rng), 10)
+  for game in wander(start, edit rng) {
     tracked = track(game.journal).map(guess => {
       Belief { position: guess.possibility.position, stride: guess.possibility.stride }
     })
