@@ -2,34 +2,23 @@
 set -e
 # Times the built program's replies to a human ant, before and after the tricks are spent.
 
-mkfifo typed printed
-"$PROGRAM" --role ant --seed 885 --level easy < typed > printed &
-exec 3> typed 4< printed
+. "$(dirname "$0")/pipes.sh"
 
-await_prompt() {
-  while read -r line <&4; do
-    [ "$line" != 'Your run?' ] || return 0
-  done
-  echo 'the game ended early' >&2
-  exit 1
-}
-
-# Prints the microseconds that each run's reply took.
+# Adds the microseconds that each run's reply took to the file that's named first.
 time_runs() {
+  times=$1
+  shift
   for run in "$@"; do
-    start=$(date +%s%6N)
-    echo "$run" >&3
-    await_prompt
-    echo $(($(date +%s%6N) - start))
+    type_line "$run"
+    expect_reply '^Your run?$'
+    echo "$took" >> "$times"
   done
 }
 
-await_prompt
-time_runs sw4 n3 w1 > with_tricks
-time_runs e1 e1 e1 > without
-exec 3>&-
-cat <&4 > ending
-wait $!
+start_game --role ant --seed 885 --level easy
+time_runs with_tricks sw4 n3 w1
+time_runs without e1 e1 e1
+end_game
 
 [ "$(grep -c '^  [123]  [a-z]' ending)" = 3 ] || {
   echo "expected a trick on each of the first three runs, but got: $(cat ending)"
