@@ -64,7 +64,21 @@ pub fn Journal.in_sight(self) -> [Sighting] {
   last.sightings
 }
 
-// Whether that includes the nest or a crumb's spot.
+// Where the ant is, if the thing that it senses is where the map shows it.
+pub fn Journal.implied_position(self, sighting: Sighting) -> Point {
+  @chart.place(sighting.thing).minus(sighting.offset)
+}
+
+// The nest and the crumbs can't be moved, so smelling one makes the ant's position certain.
+pub data Smell { thing: Thing, certain: Point }
+
+// The first thing that the ant smells now, if any.
+pub fn Journal.smell(self) -> Smell? {
+  sighting = try @in_sight().first_where(each => each.thing is not :landmark(_))
+  Smell { thing: sighting.thing, certain: @implied_position(sighting) }
+}
+
+// Whether the ant senses the nest or a crumb's spot. Claims use this, so as not to rest on `smell`.
 pub spec fn Journal.has_smell(self) -> Bool {
   @in_sight().any(sighting => sighting.thing is :nest | :crumb(_))
 }

@@ -4,7 +4,7 @@ import ./belief { Belief }
 import ./canvas { Canvas }
 import ./chart { Chart, Landmark, Thing }
 import ./grid { Point, Stride }
-import ./journal { Journal, Sighting }
+import ./journal { Journal, Sighting, Smell }
 import ./survey { Survey }
 
 pub type Reckoning {
@@ -39,7 +39,7 @@ pub fn Reckoning.advance(edit self, journal: Journal) {
   run = journal.entries[@trail.size].run
   @trail.push(@belief)
   @belief = @belief.after(run)
-  certain = certain_position(journal) else return
+  Smell { certain, .. } = journal.smell() else return
   for index, sighting in journal.in_sight() {
     invariant every landmark: Landmark {
       @calls_moved(landmark)
@@ -47,8 +47,7 @@ pub fn Reckoning.advance(edit self, journal: Journal) {
           or is_misplaced(landmark, journal.in_sight()[..index], certain, journal.chart))
     }
 
-    if sighting.thing is :landmark(landmark)
-        and implied_position(sighting, journal.chart) != certain {
+    if sighting.thing is :landmark(landmark) and journal.implied_position(sighting) != certain {
       @called_moved[Int(landmark)] = true
     }
   }
@@ -59,7 +58,7 @@ pub fn Reckoning.advance(edit self, journal: Journal) {
 // Moves the count to `position`. If some stride would have ended the last run there, adopts it too.
 // During a smell, legs that `where` doesn't list give way to those of its number 1.
 fn Reckoning.settle(edit self, position: Point, journal: Journal) {
-  proved require if certain_position(journal) is some(certain) { position == certain }
+  proved require if journal.smell() is some(smell) { position == smell.certain }
 
   claim @belief.position == position and @trail == old @trail
   claim @called_moved == old @called_moved
@@ -69,14 +68,14 @@ fn Reckoning.settle(edit self, position: Point, journal: Journal) {
 
   fitting = Stride.all.first_where(stride => @recount(stride, journal) == position)
   @belief = Belief { position, stride: fitting else @belief.stride }
-  if first_smell(journal) is not none { @belief = Survey(journal).listed_or_first(@belief) }
+  if journal.smell() is not none { @belief = Survey(journal).listed_or_first(@belief) }
 }
 
 // Counts with this stride from the start of the last run.
 pub fn Reckoning.assume(edit self, stride: Stride, journal: Journal) {
   claim if journal.has_smell() { fits_a_smell(@belief.position, journal) }
 
-  position = certain_position(journal) else @recount(stride, journal) else @belief.position
+  position = journal.smell()?.certain else @recount(stride, journal) else @belief.position
   @belief = Belief { position, stride }
 }
 
@@ -84,16 +83,13 @@ pub fn Reckoning.assume(edit self, stride: Stride, journal: Journal) {
 pub fn Reckoning.adopt(edit self, belief: Belief) { @belief = belief }
 
 // Why the player's correction isn't made.
-pub type Refusal =
-  | not_in_sight(Landmark)
-  | ruled_out(smelled: Thing, certain: Point)
-  | moved(Landmark)
+pub type Refusal = not_in_sight(Landmark) | ruled_out(Smell) | moved(Landmark)
 
 pub fn Refusal.message(self) -> Text {
   match self {
     :not_in_sight(landmark) => "You can't see the {landmark.name} from here."
-    :ruled_out(smelled, certain) =>
-      "You smell {smelled.title()}, so you're certainly at {certain.label()}."
+    :ruled_out(smell) =>
+      "You smell {smell.thing.title()}, so you're certainly at {smell.certain.label()}."
     :moved(landmark) => "The {landmark.name} has been moved."
   }
 }
@@ -104,17 +100,13 @@ pub fn Reckoning.trust(edit self, landmark: Landmark, journal: Journal) {
     else fail Refusal.not_in_sight(landmark)
 
   // During a smell, `correct` refuses a moved landmark for that reason instead.
-  if @calls_moved(landmark) and first_smell(journal) is none { fail Refusal.moved(landmark) }
-  @correct(implied_position(sighting, journal.chart), journal)
+  if @calls_moved(landmark) and journal.smell() is none { fail Refusal.moved(landmark) }
+  @correct(journal.implied_position(sighting), journal)
 }
 
 // Moves the count where the player says, unless a smell rules that place out.
 pub fn Reckoning.correct(edit self, position: Point, journal: Journal) {
-  if first_smell(journal) is some(smell) {
-    certain = implied_position(smell, journal.chart)
-    if position != certain { fail Refusal.ruled_out(smell.thing, certain) }
-  }
-
+  if journal.smell() is some(smell) and position != smell.certain { fail Refusal.ruled_out(smell) }
   @settle(position, journal)
 }
 
@@ -123,19 +115,6 @@ fn Reckoning.recount(self, stride: Stride, journal: Journal) -> Point? {
   start = try @trail.last()
   entry = try journal.entries.last()
   start.position.after(entry.run, stride)
-}
-
-fn implied_position(sighting: Sighting, chart: Chart) -> Point {
-  chart.place(sighting.thing).minus(sighting.offset)
-}
-
-fn first_smell(journal: Journal) -> Sighting? {
-  journal.in_sight().first_where(each => each.thing is not :landmark(_))
-}
-
-// The nest and the crumbs can't be moved, so they settle the matter.
-fn certain_position(journal: Journal) -> Point? {
-  implied_position(try first_smell(journal), journal.chart)
 }
 
 // Whether the map has the thing where it's sensed, for an ant at `position`.
@@ -197,7 +176,7 @@ fn Reckoning.senses(self, journal: Journal) -> List<Text> {
     }
   }
 
-  if certain_position(journal) is none {
+  if journal.smell() is none {
     stops = Stride.all.filter_map(stride => {
       "{(try @recount(stride, journal)).label()} on {stride.legs}"
     })
@@ -213,7 +192,7 @@ fn Reckoning.interpret(self, sighting: Sighting, journal: Journal) -> Text {
   claim result.ends_with("moved!")
     == (sighting.thing is :landmark(landmark) and @calls_moved(landmark))
 
-  implied = implied_position(sighting, journal.chart)
+  implied = journal.implied_position(sighting)
   if sighting.thing is not :landmark(_) {
     "You smell {sighting.label()}, so you're certainly at {implied.label()}."
   } else if sighting.thing is :landmark(landmark) and @calls_moved(landmark) {
