@@ -1,11 +1,11 @@
 // The player is the ant, and the computer plays the tricks.
 import random
+import ./ant_screen
 import ./chart { Landmark }
 import ./command
 import ./duel { Duel, Turn }
 import ./ending
 import ./grid { Run, max_steps }
-import ./journal { Journal }
 import ./reckoning { Reckoning }
 import ./rehearsal
 import ./session { Level, Reply, Session }
@@ -48,7 +48,7 @@ const run_time = 500ms
 
 pub AsAnt is Session {
   fn help(self) -> List<Text> { session.rules + commands }
-  fn screen(self) -> List<Text> { @count.screen(@game.journal) }
+  fn screen(self) -> List<Text> { ant_screen.overview(@count, @game.journal) }
   fn prompt(self) -> Text { "Your run?" }
 
   fn is_over(self) -> Bool {
@@ -141,14 +141,14 @@ pub AsAnt is Session {
       :at(position) => @count.correct(position, @game.journal) catch refusal {
         return :said([refusal.message()])
       }
-      :survey(lists_all) => return :said(survey.report(@game.journal, @count, lists_all))
+      :survey(lists_all) => return :said(ant_screen.report(@count, @game.journal, lists_all))
       :pick(number) => {
         picked = Survey(@game.journal).numbered(number)
           else return :said(["Pick one of the numbers that \"where\" lists."])
         @count.adopt(picked.belief)
       }
-      :preview(run) => return :said(survey.preview(@game.journal, run))
-      :log => return :said(log(@game.journal))
+      :preview(run) => return :said(ant_screen.preview(@game.journal, run))
+      :log => return :said(ant_screen.log(@game.journal))
     }
 
     :changed
@@ -173,15 +173,6 @@ pub AsAnt is Session {
 
     lines
   }
-}
-
-fn log(known: Journal) -> List<Text> {
-  var lines: List<Text> = ["You set out from the nest."]
-  for index, entry in known.entries {
-    lines.push("{index + 1}. {entry.run.label()}: {journal.describe(entry.sightings)}")
-  }
-
-  lines
 }
 
 // Two games that the player has no right to tell apart. The tricks, the budget that's left, the

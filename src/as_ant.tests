@@ -2,6 +2,7 @@ import ./ant
 import ./belief { Belief }
 import ./exhaustive
 import ./grid { Direction, Stride }
+import ./journal { Journal }
 import ./samples { counted, turn }
 import ./trick { Trick }
 import ./witness { Seen }

@@ -1,8 +1,7 @@
-// Keeps the count for a player who is the ant, and shows them what they know. It's given the
-// journal and never the duel, so it has no secret to give away.
+// Keeps the count for a player who is the ant. It's given the journal and never the duel, so it has
+// no secret to give away.
 import ./belief { Belief }
-import ./canvas { Canvas }
-import ./chart { Chart, Landmark, Thing }
+import ./chart { Chart, Landmark }
 import ./grid { Point, Stride }
 import ./journal { Journal, Sighting, Smell }
 import ./survey { Survey }
@@ -111,7 +110,7 @@ pub fn Reckoning.correct(edit self, position: Point, journal: Journal) {
 }
 
 // Where the last run would have ended with this stride.
-fn Reckoning.recount(self, stride: Stride, journal: Journal) -> Point? {
+pub fn Reckoning.recount(self, stride: Stride, journal: Journal) -> Point? {
   start = try @trail.last()
   entry = try journal.entries.last()
   start.position.after(entry.run, stride)
@@ -130,76 +129,4 @@ spec fn is_misplaced(landmark: Landmark, seen: [Sighting], position: Point, char
 spec fn fits_a_smell(position: Point, journal: Journal) -> Bool {
   journal.in_sight()
     .any(each => each.thing is not :landmark(_) and fits(each, position, journal.chart))
-}
-
-// The player's map and its legend, with a `?` at each of `queried` that nothing covers.
-pub fn Reckoning.picture(self, journal: Journal, queried: [Point]) -> List<Text> {
-  var picture = Canvas()
-  for place in queried { picture.mark(place, "?") }
-  picture.mark_things(journal.chart)
-  picture.mark(@belief.position, "@")
-
-  var lines = picture.lines()
-  lines.push("  @ you, you think   {chart.legend}")
-  lines
-}
-
-pub fn Reckoning.screen(self, journal: Journal) -> List<Text> {
-  var lines = @picture(journal, [])
-  lines.push("")
-  lines += @senses(journal)
-  lines.push(journal.status())
-  lines.push("You believe you're at {@belief.position.label()}, on {@belief.stride.legs}.")
-
-  bearings = journal.errands().map(thing => {
-    "{thing.title()} is {journal.chart.place(thing).minus(@belief.position).label()}"
-  })
-
-  lines.push("From there, {bearings.join(", ")}.")
-  lines
-}
-
-fn Reckoning.senses(self, journal: Journal) -> List<Text> {
-  if journal.entries.is_empty() { return [] }
-
-  var lines = journal.in_sight().map(sighting => @interpret(sighting, journal))
-  if lines.is_empty() { lines.push("You sense nothing but sand.") }
-  if journal.just_gathered() is some(crumb) {
-    lines.push("You pick up {Thing.crumb(crumb).title()}!")
-  }
-
-  for thing in chart.things {
-    if thing is :landmark(landmark) and @calls_moved(landmark) { continue }
-    is_seen = journal.in_sight().any(sighting => sighting.thing == thing)
-    if journal.chart.is_in_sight(thing, @belief.position) and not is_seen {
-      lines.push("By your count, {thing.title()} should be here. It isn't!")
-    }
-  }
-
-  if journal.smell() is none {
-    stops = Stride.all.filter_map(stride => {
-      "{(try @recount(stride, journal)).label()} on {stride.legs}"
-    })
-
-    lines.push("That run ends at {stops.join(", ")}.")
-  }
-
-  lines
-}
-
-fn Reckoning.interpret(self, sighting: Sighting, journal: Journal) -> Text {
-  // Smell or not, each sighting of a landmark that's been called moved says so, and no other does.
-  claim result.ends_with("moved!")
-    == (sighting.thing is :landmark(landmark) and @calls_moved(landmark))
-
-  implied = journal.implied_position(sighting)
-  if sighting.thing is not :landmark(_) {
-    "You smell {sighting.label()}, so you're certainly at {implied.label()}."
-  } else if sighting.thing is :landmark(landmark) and @calls_moved(landmark) {
-    "You see {sighting.label()}. It has been moved!"
-  } else if implied == @belief.position {
-    "You see {sighting.label()}, as your count expects."
-  } else {
-    "You see {sighting.label()}! Unless it has moved, you're at {implied.label()}."
-  }
 }

@@ -1,11 +1,8 @@
-// Tells a player who is the ant where they could be. It's given the journal and never the duel, so
+// Works out where a player who is the ant could be. It's given the journal and never the duel, so
 // it has no secret to give away.
 import ./belief { Belief }
 import ./chart { Landmark }
-import ./duel { sense }
-import ./grid { Run }
 import ./journal { Journal }
-import ./reckoning { Reckoning }
 import ./tracker { Possibility }
 import ./trick { budget }
 
@@ -90,53 +87,4 @@ pub fn Survey.listed_or_first(self, belief: Belief) -> Belief {
   if @candidates.any(each => each.belief == belief) { return belief }
   first = @candidates.first() else panic("the truth is always a candidate")
   first.belief
-}
-
-// How many candidates are listed, unless the player asks for them all.
-const shortlist_size = 9
-
-// The answer to `where`, or to `where all`.
-pub fn report(known: Journal, count: Reckoning, lists_all: Bool) -> List<Text> {
-  Survey { candidates, moved } = Survey(known)
-  listed = candidates.first_items(if lists_all { candidates.size } else { shortlist_size })
-
-  var lines: List<Text> = [""]
-  lines += count.picture(known, listed.map(each => each.belief.position))
-  lines += ["  ? where you could be", ""]
-  for index, candidate in listed { lines.push("{index + 1}. {candidate.label()}") }
-  lines += mention_rest(candidates.size - listed.size)
-  for landmark in moved { lines.push("The {landmark.name} has been moved.") }
-  lines.push(match candidates.find_where(each => each.belief == count.belief) {
-    some(index) => "Your count is number {index + 1}."
-    none => "Your count is none of them."
-  })
-
-  lines
-}
-
-// The answer to `try`. It goes by the starting map, less the landmarks that must have been moved.
-pub fn preview(known: Journal, run: Run) -> List<Text> {
-  Survey { candidates, moved } = Survey(known)
-  listed = candidates.first_items(shortlist_size)
-
-  var lines = List<Text>()
-  for index, candidate in listed {
-    stop = candidate.belief.after(run).position
-    charted = sense(known.chart, stop)
-      .filter(sighting => not (sighting.thing is :landmark(landmark) and moved.has(landmark)))
-    lines.push(
-      "{index + 1}. stops at {stop.label()}, where the map shows {journal.describe(charted)}"
-    )
-  }
-
-  lines + mention_rest(candidates.size - listed.size)
-}
-
-fn Candidate.label(self) -> Text {
-  needs = if @tricks == 0 { "no tricks" } else { @tricks.with_noun("trick", "tricks") }
-  "{@belief.position.label()} on {@belief.stride.legs} (needs {needs})"
-}
-
-fn mention_rest(unlisted: Int) -> List<Text> {
-  if unlisted == 0 { [] } else { ["And {unlisted} more, which \"where all\" lists."] }
 }
