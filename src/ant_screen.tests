@@ -1,6 +1,7 @@
 import random
 import ./belief { Belief }
 import ./chart { Chart, Landmark }
+import ./correction
 import ./duel { Duel, Turn }
 import ./grid { Direction, Steps }
 import ./samples { at, counted, played, sample_chart, tour, turn }
@@ -120,7 +121,7 @@ fn marks_drawn(lines: [Text]) -> Int { lines.sum(line => line.count("?")) - 1 }
 test "a thing covers a place's mark" {
   (start, game) = counted([turn(:west, 4, :move(:cactus, :north, 6))])
   var count = copy start
-  count.correct(at(1, 1), game.journal)
+  correction.move_to(edit count, at(1, 1), game.journal)
   lines = report(count, game.journal, false)
   expect lines.has("2. 8W on normal legs (needs 1 trick)")
   expect lines.has("   0 .   ?   .   C   .   ?   .   H   .   .   .   .   .   1   .")

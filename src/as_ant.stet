@@ -3,6 +3,7 @@ import random
 import ./ant_screen
 import ./chart { Landmark }
 import ./command
+import ./correction
 import ./duel { Duel, Turn }
 import ./ending
 import ./grid { Run, max_steps }
@@ -134,11 +135,11 @@ pub AsAnt is Session {
         @game.play(Turn { trick, run }) catch refusal { return :said([refusal.message]) }
         @count.advance(@game.journal)
       }
-      :trust(landmark) => @count.trust(landmark, @game.journal) catch refusal {
+      :trust(landmark) => correction.trust(edit @count, landmark, @game.journal) catch refusal {
         return :said([refusal.message()])
       }
       :assume(stride) => @count.assume(stride, @game.journal)
-      :at(position) => @count.correct(position, @game.journal) catch refusal {
+      :at(position) => correction.move_to(edit @count, position, @game.journal) catch refusal {
         return :said([refusal.message()])
       }
       :survey(lists_all) => return :said(ant_screen.report(@count, @game.journal, lists_all))

@@ -56,7 +56,7 @@ pub fn Reckoning.advance(edit self, journal: Journal) {
 
 // Moves the count to `position`. If some stride would have ended the last run there, adopts it too.
 // During a smell, legs that `where` doesn't list give way to those of its number 1.
-fn Reckoning.settle(edit self, position: Point, journal: Journal) {
+pub fn Reckoning.settle(edit self, position: Point, journal: Journal) {
   proved require if journal.smell() is some(smell) { position == smell.certain }
 
   claim @belief.position == position and @trail == old @trail
@@ -80,34 +80,6 @@ pub fn Reckoning.assume(edit self, stride: Stride, journal: Journal) {
 
 // Takes this place and these legs as they are, even if another stride would fit the last run.
 pub fn Reckoning.adopt(edit self, belief: Belief) { @belief = belief }
-
-// Why the player's correction isn't made.
-pub type Refusal = not_in_sight(Landmark) | ruled_out(Smell) | moved(Landmark)
-
-pub fn Refusal.message(self) -> Text {
-  match self {
-    :not_in_sight(landmark) => "You can't see the {landmark.name} from here."
-    :ruled_out(smell) =>
-      "You smell {smell.thing.title()}, so you're certainly at {smell.certain.label()}."
-    :moved(landmark) => "The {landmark.name} has been moved."
-  }
-}
-
-// Takes the landmark to be where the map shows it.
-pub fn Reckoning.trust(edit self, landmark: Landmark, journal: Journal) {
-  sighting = journal.in_sight().first_where(each => each.thing == :landmark(landmark))
-    else fail Refusal.not_in_sight(landmark)
-
-  // During a smell, `correct` refuses a moved landmark for that reason instead.
-  if @calls_moved(landmark) and journal.smell() is none { fail Refusal.moved(landmark) }
-  @correct(journal.implied_position(sighting), journal)
-}
-
-// Moves the count where the player says, unless a smell rules that place out.
-pub fn Reckoning.correct(edit self, position: Point, journal: Journal) {
-  if journal.smell() is some(smell) and position != smell.certain { fail Refusal.ruled_out(smell) }
-  @settle(position, journal)
-}
 
 // Where the last run would have ended with this stride.
 pub fn Reckoning.recount(self, stride: Stride, journal: Journal) -> Point? {

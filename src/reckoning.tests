@@ -1,5 +1,6 @@
 import random
 import ./ant_screen { overview }
+import ./correction
 import ./duel { Duel, Turn }
 import ./grid { Run }
 import ./samples { at, counted, played, sample_chart, turn, wander }
@@ -12,20 +13,6 @@ test "a crumb corrects the position and the stride" {
   expect overview(count, game.journal).has("You pick up crumb 1!")
 }
 
-test "a landmark is only believed when the player trusts it" {
-  (start, game) = counted([turn(:west, 3, :move(:cactus, :east, 3))])
-  expect start.belief.position == at(-6, 0)
-  expect overview(start, game.journal)
-    .has("You see the cactus (1E away)! Unless it has moved, you're at 9W.")
-
-  var count = copy start
-  expect count.trust(:rock, game.journal) fails :not_in_sight(:rock)
-  count.trust(:cactus, game.journal)
-  expect count.belief == Belief { position: at(-9, 0), stride: :stilts }
-  count.assume(:normal, game.journal)
-  expect count == start
-}
-
 test "assuming other legs doesn't move the count away from a crumb that's smelled" {
   (start, game) = counted([turn(:east, 4, :legs(:stilts))])
   var count = copy start
@@ -36,14 +23,14 @@ test "assuming other legs doesn't move the count away from a crumb that's smelle
 // The reply to `trust`, or none if it's accepted.
 fn trust_refusal(count: Reckoning, landmark: Landmark, known: Journal) -> Text? {
   var trusting = copy count
-  trusting.trust(landmark, known) catch refusal { return refusal.message() }
+  correction.trust(edit trusting, landmark, known) catch refusal { return refusal.message() }
   none
 }
 
 // Whether the screen misses the landmark once the count is put on its place, if a smell allows.
 fn is_missed(count: Reckoning, landmark: Landmark, known: Journal) -> Bool {
   var misled = copy count
-  misled.correct(known.chart.place(:landmark(landmark)), known) catch _ {}
+  correction.move_to(edit misled, known.chart.place(:landmark(landmark)), known) catch _ {}
   overview(misled, known).has("By your count, the {landmark.name} should be here. It isn't!")
 }
 
