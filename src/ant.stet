@@ -2,10 +2,10 @@
 import ./belief { Belief }
 import ./chart { Chart, Landmark, Thing }
 import ./endgame
-import ./grid { Direction, Point, Run, Stride, max_steps, nest, reach }
+import ./grid { Direction, Run, Stride, max_steps, nest, reach }
 import ./journal { Journal, Sighting }
 import ./route { Goal }
-import ./tracker { Guess, Possibility }
+import ./tracker { Guess }
 
 pub data Plan {
   run: Run,
@@ -42,10 +42,7 @@ pub fn plan_by_odds(journal: Journal) -> Plan uses nothing {
 
 // Whether the ant must have this place and these legs, with no trick left to change them.
 fn is_certain(belief: Belief, guesses: [Guess]) -> Bool {
-  guesses.all(guess => {
-    Possibility { position, stride, tricks_left, .. } = guess.possibility
-    Belief { position, stride } == belief and tricks_left == 0
-  })
+  guesses.all(guess => guess.possibility.belief == belief and guess.possibility.tricks_left == 0)
 }
 
 fn usual_runs(journal: Journal, guesses: [Guess]) -> List<Run> {
@@ -62,14 +59,14 @@ fn best_of(runs: [Run], journal: Journal, guesses: [Guess]) -> Plan {
   run = cheapest(choices, cost_of_doubt)
 
   likeliest = best_guess(guesses)
-  belief = Belief { position: likeliest.possibility.position, stride: likeliest.possibility.stride }
+  belief = likeliest.possibility.belief
   stop = likeliest.after(run).possibility
   landmark =
     Landmark.all.first_where(each => stop.sighting(:landmark(each), journal.chart) is not none)
   Plan {
     run,
     belief,
-    goal: route.best_goal(goals[Int(belief.stride)], stop.position, belief.stride).thing,
+    goal: route.best_goal(goals[Int(belief.stride)], stop.belief.position, belief.stride).thing,
     checking: if run == boldest { none } else { landmark },
   }
 }
@@ -94,14 +91,14 @@ fn likeliest_runs_home(guesses: [Guess]) -> List<Run> {
 
 fn chance_of_home(run: Run, prospects: [Guess]) -> F64 {
   prospects
-    .filter(prospect => prospect.after(run).possibility.position.distance(nest) <= reach)
+    .filter(prospect => prospect.after(run).possibility.belief.position.distance(nest) <= reach)
     .sum(prospect => prospect.chance)
 }
 
 // The likeliest way to have got to the likeliest position.
 fn best_guess(guesses: [Guess]) -> Guess {
   (position, _) = tracker.positions(guesses)[0]
-  guesses.first_where(each => each.possibility.position == position)
+  guesses.first_where(each => each.possibility.belief.position == position)
     else panic("each position comes from a guess")
 }
 
@@ -122,7 +119,7 @@ fn weigh(run: Run, prospects: [Guess], goals: [List<Goal>], chart: Chart) -> Cho
   stops = prospects.map(prospect => prospect.after(run))
   var runs_to_go = 0.0
   for stop in stops {
-    Possibility { position, stride, .. } = stop.possibility
+    Belief { position, stride } = stop.possibility.belief
     goal = route.best_goal(goals[Int(stride)], position, stride)
     cells = position.distance(goal.place)
     runs_to_go += stop.chance
@@ -134,15 +131,15 @@ fn weigh(run: Run, prospects: [Guess], goals: [List<Goal>], chart: Chart) -> Cho
 
 // Of the stops that look alike, the ant will believe in the likeliest. This adds up the others.
 fn doubt_after(stops: [Guess], chart: Chart) -> F64 {
-  var chances = Map<(Sighting?, Point, Stride), F64>()
+  var chances = Map<(Sighting?, Belief), F64>()
   for stop in stops {
     Guess { possibility, chance } = stop
     view = possibility.first_sighting(chart)
-    chances.get_or_insert((view, possibility.position, possibility.stride), 0.0) += chance
+    chances.get_or_insert((view, possibility.belief), 0.0) += chance
   }
 
   var likeliest = Map<Sighting?, F64>()
-  for (view, _, _), chance in chances {
+  for (view, _), chance in chances {
     edit best = likeliest.get_or_insert(view, 0.0)
     best = max(best, chance)
   }

@@ -4,7 +4,8 @@ import ./exhaustive
 import ./flood
 import ./journal { Entry }
 import ./rehearsal { left_alone }
-import ./samples { played, random_trick, tour, turn }
+import ./samples { played, random_trick, tour, truth, turn }
+import ./tracker { Possibility }
 import ./trick { Trick }
 
 test "left alone, it gets home with few runs wasted" (seed: u64) {
@@ -47,13 +48,11 @@ test "it doesn't announce a detour to where it knows that a landmark no longer i
 // Whether the ant's likeliest guess is right about itself, and has placed every landmark.
 fn knows_the_truth(game: Duel) -> Bool {
   guesses = tracker.track(game.journal)
-  Possibility { position, stride, landmarks, .. } = guesses[0].possibility
-  guesses[0].chance > 0.5
-    and (position, stride) == (game.position, game.stride)
-    and Landmark.all.all(each => {
-      place = game.desert.place(:landmark(each))
-      landmarks[Int(each)] == if game.has_moved(each) { :moved_to(place) } else { :as_charted }
-    })
+  Possibility { belief, landmarks, .. } = guesses[0].possibility
+  guesses[0].chance > 0.5 and belief == truth(game) and Landmark.all.all(each => {
+    place = game.desert.place(:landmark(each))
+    landmarks[Int(each)] == if game.has_moved(each) { :moved_to(place) } else { :as_charted }
+  })
 }
 
 test "unless it's been fooled, a detour ends in sight of its landmark, wherever that now is" {
@@ -99,7 +98,7 @@ test "it doesn't stop short of home on its last run" {
     game.play(next)
   }
 
-  expect plan(game.journal).belief == Belief { position: game.position, stride: game.stride }
+  expect plan(game.journal).belief == truth(game)
   expect left_alone(game).journal.outcome() == :home
 }
 
@@ -125,7 +124,8 @@ test "by its own odds, no last run is likelier to get it home" (straying: Strayi
 // The game's own rules say whether each guess would be home.
 fn odds_of_home(known: Journal, run: Run) -> F64 {
   tracker.track(known).flat_map(guess => guess.with_any_legs()).sum(guess => {
-    entry = Entry { run, sightings: duel.sense(known.chart, guess.after(run).possibility.position) }
+    stop = guess.possibility.belief.after(run).position
+    entry = Entry { run, sightings: duel.sense(known.chart, stop) }
     later = Journal { ..known, entries: known.entries + [entry] }
     if later.outcome() == :home { guess.chance } else { 0.0 }
   })

@@ -1,4 +1,4 @@
-// What an ant takes to be true of itself, rightly or not.
+// A place and legs that an ant takes itself to have, or might have, rightly or not.
 import ./grid { Point, Run, Stride, nest }
 
 pub data Belief { position: Point = nest, stride: Stride = :normal }

@@ -1,5 +1,6 @@
 // A map and shorthand that several modules' tests share.
 import random
+import ./belief { Belief }
 import ./chart { Chart, Landmark }
 import ./duel { Duel, Turn }
 import ./grid { Direction, Point, Run, Steps, Stride, nest }
@@ -26,6 +27,9 @@ pub fn played(turns: [Turn], runs_allowed: Size = 12) -> Duel {
   for next in turns { game.play(next) }
   game
 }
+
+// The place and legs that the ant really has.
+pub fn truth(game: Duel) -> Belief { Belief { position: game.position, stride: game.stride } }
 
 // The game after these turns, and the count of a player who has corrected nothing.
 pub fn counted(turns: [Turn], chart: Chart = sample_chart) -> (Reckoning, Duel) {

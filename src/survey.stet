@@ -24,10 +24,6 @@ pub fn Survey.new(known: Journal) -> Survey {
   Survey { candidates: rank(ways), moved }
 }
 
-spec fn ends_in(way: Possibility, belief: Belief) -> Bool {
-  way.position == belief.position and way.stride == belief.stride
-}
-
 // Fewest tricks first, then north to south, then west to east, then stumps, normal legs, stilts.
 spec fn is_ahead_of(one: Candidate, other: Candidate) -> Bool {
   (here, there) = (one.belief.position, other.belief.position)
@@ -40,12 +36,12 @@ spec fn is_ahead_of(one: Candidate, other: Candidate) -> Bool {
 fn rank(ways: [Possibility]) -> List<Candidate> {
   // Each candidate is the end of some way, with that way's tricks.
   claim every candidate in result {
-    ways.any(way => ends_in(way, candidate.belief) and candidate.tricks == budget - way.tricks_left)
+    ways.any(way => way.belief == candidate.belief and candidate.tricks == budget - way.tricks_left)
   }
 
   // No way's end is left out, or is said to need more tricks than that way does.
   claim every way in ways {
-    result.any(each => ends_in(way, each.belief) and each.tricks <= budget - way.tricks_left)
+    result.any(each => way.belief == each.belief and each.tricks <= budget - way.tricks_left)
   }
 
   // None comes twice, and they're in order.
@@ -58,16 +54,15 @@ fn rank(ways: [Possibility]) -> List<Candidate> {
   var fewest = Map<Belief, Int>()
   for index, way in ways {
     invariant every belief, tricks in fewest {
-      ways.any(each => ends_in(each, belief) and tricks == budget - each.tricks_left)
+      ways.any(each => each.belief == belief and tricks == budget - each.tricks_left)
     }
 
     invariant every done in ways[..index] {
-      fewest.get(Belief { position: done.position, stride: done.stride }) is some(tricks)
-        and tricks <= budget - done.tricks_left
+      fewest.get(done.belief) is some(tricks) and tricks <= budget - done.tricks_left
     }
 
     tricks = budget - way.tricks_left
-    edit least = fewest.get_or_insert(Belief { position: way.position, stride: way.stride }, tricks)
+    edit least = fewest.get_or_insert(way.belief, tricks)
     least = min(least, tricks)
   }
 

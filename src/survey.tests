@@ -3,7 +3,7 @@ import ./chart { Chart }
 import ./duel { Duel, Turn }
 import ./exhaustive
 import ./grid { Direction, Point, Stride, nest }
-import ./samples { at, played, turn, wander }
+import ./samples { at, played, truth, turn, wander }
 
 fn surveyed(turns: [Turn]) -> Survey { Survey(played(turns).journal) }
 
@@ -54,8 +54,7 @@ fn expect_exact(game: Duel) {
   }
 
   // Whatever the model says, the player is never told something that the game itself denies.
-  truth = Belief { position: game.position, stride: game.stride }
-  expect candidates.any(each => each.belief == truth and each.tricks <= 3 - game.tricks_left)
+  expect candidates.any(each => each.belief == truth(game) and each.tricks <= 3 - game.tricks_left)
   expect moved.all(landmark => game.has_moved(landmark))
 }
 

@@ -1,6 +1,7 @@
 // Works out from the ant's journal every place where it could be, and how likely each is.
+import ./belief { Belief }
 import ./chart { Chart, Landmark, Thing, things }
-import ./grid { Direction, Point, Run, Stride, nest }
+import ./grid { Direction, Point, Run, Stride }
 import ./journal { Entry, Journal, Sighting }
 import ./trick { budget, max_shift }
 
@@ -10,8 +11,7 @@ pub type Whereabouts = as_charted | missing | moved_to(Point)
 
 // One way that things could stand.
 pub data Possibility {
-  position: Point = nest,
-  stride: Stride = :normal,
+  belief: Belief = Belief {},
   tricks_left: Size = budget,
   landmarks: [Whereabouts; 4] = [:as_charted; 4],
 }
@@ -27,8 +27,8 @@ pub fn Possibility.first_sighting(self, chart: Chart) -> Sighting? {
 }
 
 pub fn Possibility.sighting(self, thing: Thing, chart: Chart) -> Sighting? {
-  place = try if_in_sight(try @place_of(thing, chart), @position, thing)
-  Sighting { thing, offset: place.minus(@position) }
+  place = try if_in_sight(try @place_of(thing, chart), @belief.position, thing)
+  Sighting { thing, offset: place.minus(@belief.position) }
 }
 
 fn Possibility.place_of(self, thing: Thing, chart: Chart) -> Point? {
@@ -50,7 +50,7 @@ const odds_of_one_destination = 0.15
 
 // Everything that fits the journal, likeliest first.
 pub fn track(journal: Journal) -> List<Guess> {
-  claim every guess in result { journal.smells_allow(guess.possibility.position) }
+  claim every guess in result { journal.smells_allow(guess.possibility.belief.position) }
 
   var course = Course {}, chances = Map<Possibility, F64>()
   follow(Guess { possibility: Possibility {}, chance: 1.0 }, journal, edit course, edit chances)
@@ -65,7 +65,7 @@ pub fn track(journal: Journal) -> List<Guess> {
 pub fn positions(guesses: [Guess]) -> List<(Point, F64)> {
   var chances = Map<Point, F64>()
   for guess in guesses {
-    chances.get_or_insert(guess.possibility.position, 0.0) += guess.chance
+    chances.get_or_insert(guess.possibility.belief.position, 0.0) += guess.chance
   }
 
   chances.map((position, chance) => (position, chance)).sorted_by(((_, chance)) => -chance)
@@ -76,11 +76,11 @@ pub fn Guess.with_any_legs(self) -> List<Guess> {
   if @possibility.tricks_left == 0 { return [self] }
   chance = @chance / (1.0 + 2.0 * odds_of_new_legs)
   Stride.all.map(stride => {
-    if stride == @possibility.stride { return Guess { ..self, chance } }
+    if stride == @possibility.belief.stride { return Guess { ..self, chance } }
     Guess {
       possibility: Possibility {
         ..@possibility,
-        stride,
+        belief: Belief { ..@possibility.belief, stride },
         tricks_left: @possibility.tricks_left - 1,
       },
       chance: chance * odds_of_new_legs,
@@ -89,8 +89,10 @@ pub fn Guess.with_any_legs(self) -> List<Guess> {
 }
 
 pub fn Guess.after(self, run: Run) -> Guess {
-  position = @possibility.position.after(run, @possibility.stride)
-  Guess { ..self, possibility: Possibility { ..@possibility, position } }
+  Guess {
+    ..self,
+    possibility: Possibility { ..@possibility, belief: @possibility.belief.after(run) },
+  }
 }
 
 // One way that the ant could have come: where each run ended, and the turns that changed its legs.
@@ -105,12 +107,14 @@ fn follow(
   edit chances: Map<Possibility, F64>,
 ) {
   proved require if course.stops.size >= journal.entries.size {
-    journal.smells_allow(guess.possibility.position)
+    journal.smells_allow(guess.possibility.belief.position)
   }
 
-  proved require every possibility, _ in chances { journal.smells_allow(possibility.position) }
+  proved require every possibility, _ in chances {
+    journal.smells_allow(possibility.belief.position)
+  }
 
-  claim every possibility, _ in chances { journal.smells_allow(possibility.position) }
+  claim every possibility, _ in chances { journal.smells_allow(possibility.belief.position) }
   claim course.stops.size == old course.stops.size
 
   turn = course.stops.size
@@ -126,8 +130,11 @@ fn follow(
     var next = before.after(entry.run)
     next.explain(journal.chart, entry) catch RuledOut(_) { continue }
 
-    course.stops.push(next.possibility.position)
-    if next.possibility.stride != guess.possibility.stride { course.leg_turns.push(turn) }
+    course.stops.push(next.possibility.belief.position)
+    if next.possibility.belief.stride != guess.possibility.belief.stride {
+      course.leg_turns.push(turn)
+    }
+
     follow(next, journal, edit course, edit chances)
     course.stops.truncate(turn)
     course.leg_turns.retain(each => each < turn)
@@ -184,9 +191,9 @@ type RuledOut {}
 
 // Supposes whatever moves it takes for the ant to have sensed just this from here.
 fn Guess.explain(edit self, chart: Chart, entry: Entry) {
-  claim if succeeds { entry.smells_allow(@possibility.position, chart) }
+  claim if succeeds { entry.smells_allow(@possibility.belief.position, chart) }
 
-  position = @possibility.position
+  position = @possibility.belief.position
   for thing in things {
     charted = chart.place(thing)
     seen_at = entry.offset_of(thing).map(offset => position.plus(offset))
@@ -199,7 +206,7 @@ fn Guess.explain(edit self, chart: Chart, entry: Entry) {
 }
 
 fn Guess.explain_landmark(edit self, landmark: Landmark, charted: Point, seen_at: Point?) {
-  position = @possibility.position
+  position = @possibility.belief.position
   edit whereabouts = @possibility.landmarks[Int(landmark)]
   match whereabouts {
     :moved_to(place) => {

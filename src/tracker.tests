@@ -1,8 +1,7 @@
 import random
-import ./belief { Belief }
 import ./duel { Duel }
 import ./exhaustive
-import ./samples { at, played, turn, wander }
+import ./samples { at, played, truth, turn, wander }
 import ./trick { Trick }
 
 fn places(game: Duel) -> List<Point> { positions(track(game.journal)).map(((place, _)) => place) }
@@ -59,10 +58,7 @@ test "it keeps just the places and strides that legal tricks could lead to" (see
   var rng = random.new(seed)
   start = Duel(Chart.scatter(edit rng), 10)
   for game in wander(start, edit rng) {
-    tracked = track(game.journal).map(guess => {
-      Belief { position: guess.possibility.position, stride: guess.possibility.stride }
-    })
-
+    tracked = track(game.journal).map(guess => guess.possibility.belief)
     expect Set.of(tracked) == exhaustive.ends(game.journal)
   }
 }
@@ -93,8 +89,7 @@ test "the truth survives every move of a landmark that the ant then circles" {
 
 fn expect_truth_is_tracked(game: Duel) {
   expect track(game.journal).any(guess => {
-    guess.possibility.position == game.position
-      and guess.possibility.stride == game.stride
+    guess.possibility.belief == truth(game)
       and guess.possibility.tricks_left >= game.tricks_left
       and Landmark.all.all(landmark => is_right_about(landmark, guess.possibility, game))
       and guess.chance > 0.0
