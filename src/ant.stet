@@ -25,49 +25,73 @@ const cost_of_a_cell = 0.02
 
 // It goes by the odds, unless that would throw away a sure win.
 pub fn plan(journal: Journal) -> Plan uses nothing {
-  guesses = tracker.track(journal)
-  usual = best_of(usual_runs(journal, guesses), journal, guesses)
-  if not is_certain(usual.belief, guesses) { return usual }
-
-  winning = endgame.winning_runs(journal, usual.belief, every_run())
-  if winning.is_empty() or winning.has(usual.run) { return usual }
-  Plan { ..best_of(winning, journal, guesses), checking: none }
+  outlook = Outlook(journal)
+  outlook.explain(outlook.decide())
 }
 
 // What it would do if it never looked for a sure win.
 pub fn plan_by_odds(journal: Journal) -> Plan uses nothing {
+  outlook = Outlook(journal)
+  outlook.explain(outlook.decide_by_odds())
+}
+
+// What the ant makes of its journal, before it thinks of any run.
+data Outlook {
+  journal: read Journal,
+  guesses: List<Guess>,
+  likeliest: Guess,
+  goals: List<List<Goal>>,  // for each stride
+}
+
+fn Outlook.new(journal: Journal) -> Outlook {
   guesses = tracker.track(journal)
-  best_of(usual_runs(journal, guesses), journal, guesses)
-}
-
-// Whether the ant must have this place and these legs, with no trick left to change them.
-fn is_certain(belief: Belief, guesses: [Guess]) -> Bool {
-  guesses.all(guess => guess.possibility.belief == belief and guess.possibility.tricks_left == 0)
-}
-
-fn usual_runs(journal: Journal, guesses: [Guess]) -> List<Run> {
-  is_last_chance = journal.runs_left() == 1 and journal.crumbs_left().is_empty()
-  if is_last_chance { likeliest_runs_home(guesses) } else { every_run() }
-}
-
-fn best_of(runs: [Run], journal: Journal, guesses: [Guess]) -> Plan {
-  prospects = guesses.first_items(guesses_weighed).flat_map(guess => guess.with_any_legs())
-  goals = Stride.all.map(stride => route.goals(journal.chart, journal.crumbs_left(), stride))
-
-  choices = runs.map(run => weigh(run, prospects, goals, journal.chart))
-  boldest = cheapest(choices, 0.0)
-  run = cheapest(choices, cost_of_doubt)
-
   likeliest = best_guess(guesses)
-  belief = likeliest.possibility.belief
-  stop = likeliest.after(run).possibility
+  goals = Stride.all.map(stride => route.goals(journal.chart, journal.crumbs_left(), stride))
+  Outlook { journal, guesses, likeliest, goals }
+}
+
+// A detour is a run that the ant only prefers because it may be wrong about where it is.
+data Decision { run: Run, is_detour: Bool }
+
+fn Outlook.decide(self) -> Decision {
+  usual = @decide_by_odds()
+  winning = @sure_wins()
+  if winning.is_empty() or winning.has(usual.run) { return usual }
+  Decision { run: cheapest(@weigh_each(winning), cost_of_doubt), is_detour: false }
+}
+
+fn Outlook.decide_by_odds(self) -> Decision {
+  is_last_chance = @journal.runs_left() == 1 and @journal.crumbs_left().is_empty()
+  choices = @weigh_each(if is_last_chance { likeliest_runs_home(@guesses) } else { every_run() })
+  run = cheapest(choices, cost_of_doubt)
+  Decision { run, is_detour: run != cheapest(choices, 0.0) }
+}
+
+// The runs that keep a sure win. There are none unless the ant must have one place and one kind of
+// legs, with no trick left to change them.
+fn Outlook.sure_wins(self) -> List<Run> {
+  belief = @likeliest.possibility.belief
+  is_certain =
+    @guesses.all(guess => guess.possibility.belief == belief and guess.possibility.tricks_left == 0)
+  if is_certain { endgame.winning_runs(@journal, belief, every_run()) } else { [] }
+}
+
+fn Outlook.weigh_each(self, runs: [Run]) -> List<Choice> {
+  prospects = @guesses.first_items(guesses_weighed).flat_map(guess => guess.with_any_legs())
+  runs.map(run => weigh(run, prospects, @goals, @journal.chart))
+}
+
+// Says what the run is for, going by the likeliest guess.
+fn Outlook.explain(self, decision: Decision) -> Plan {
+  stop = @likeliest.after(decision.run).possibility
+  Belief { position, stride } = stop.belief
   landmark =
-    Landmark.all.first_where(each => stop.sighting(:landmark(each), journal.chart) is not none)
+    Landmark.all.first_where(each => stop.sighting(:landmark(each), @journal.chart) is not none)
   Plan {
-    run,
-    belief,
-    goal: route.best_goal(goals[Int(belief.stride)], stop.belief.position, belief.stride).thing,
-    checking: if run == boldest { none } else { landmark },
+    run: decision.run,
+    belief: @likeliest.possibility.belief,
+    goal: route.best_goal(@goals[Int(stride)], position, stride).thing,
+    checking: if decision.is_detour { landmark } else { none },
   }
 }
 
