@@ -55,13 +55,13 @@ fn runs_to_win(from: Point, stride: Stride, targets: [Target]) -> Int {
 // Going diagonally and then straight takes at most one run more than the longer side alone needs.
 // To save that run, every run has to advance along that side, which only leaves a zigzag to try.
 fn fewest_runs(offset: Point, stride: Stride) -> Int {
-  along = max(offset.east.abs(), offset.north.abs()) / stride.cells
-  across = min(offset.east.abs(), offset.north.abs()) / stride.cells
+  longer = max(offset.east.abs(), offset.north.abs()) / stride.cells
+  shorter = min(offset.east.abs(), offset.north.abs()) / stride.cells
 
-  var fewest = along
-  for zag in 0..=(along - across) / 2 {
-    zig = across + zag
-    straight = along - zig - zag
+  var fewest = longer
+  for zag in 0..=(longer - shorter) / 2 {
+    zig = shorter + zag
+    straight = longer - zig - zag
     fewest = min(fewest, [zig, zag, straight].sum(steps => steps.ceil_div(max_steps)))
   }
 

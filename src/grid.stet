@@ -73,9 +73,10 @@ pub const reach = 1
 
 // The runs that it takes to come within reach of `goal`, going diagonally and then straight.
 pub fn Point.runs_to(self, goal: Point, stride: Stride) -> Int {
-  across = steps_to_cover(goal.east - @east, stride)
-  along = steps_to_cover(goal.north - @north, stride)
-  min(across, along).ceil_div(max_steps) + (across - along).abs().ceil_div(max_steps)
+  east_west = steps_to_cover(goal.east - @east, stride)
+  north_south = steps_to_cover(goal.north - @north, stride)
+  min(east_west, north_south).ceil_div(max_steps)
+    + (east_west - north_south).abs().ceil_div(max_steps)
 }
 
 fn steps_to_cover(cells: Int, stride: Stride) -> Int {
