@@ -14,21 +14,19 @@ import ./session { Level, Reply, Session }
 import ./tracker
 import ./trick { Trick, max_shift }
 
-pub type AsTrickster {
-  game: Duel,
-  trail: List<Belief>,  // the ant's best guess at the start of each run
-  history: List<Duel>,  // the game as it stood before each run
-}
-  // The ending has a belief to show for every run.
-  claim @trail.size == @game.turns.size
-  // Each game in the history is this one, without its later turns.
+// How things stood as the ant set off on a run: the game, and its best guess about itself.
+data Outset { game: Duel, belief: Belief }
+
+pub type AsTrickster { game: Duel, history: List<Outset> }
+  // The ending has a belief to show for every run, and `back` has a game to return to.
   claim @history.size == @game.turns.size
-  claim every index, earlier in @history { earlier.turns == @game.turns[..index] }
+  // Each game in the history is this one, without its later turns.
+  claim every index, outset in @history { outset.game.turns == @game.turns[..index] }
 
 pub fn AsTrickster.new(seed: Int, level: Level) -> AsTrickster {
   var rng = random.new(seed)
   game = rehearsal.winnable_game(level.spare_for_computer, edit rng)
-  AsTrickster { game, trail: [], history: [] }
+  AsTrickster { game, history: [] }
 }
 
 fn AsTrickster.take_turn(edit self, trick: Trick?) {
@@ -37,13 +35,13 @@ fn AsTrickster.take_turn(edit self, trick: Trick?) {
     @game.turns == old @game.turns + [Turn { trick, run: ant.plan(old @game.journal).run }]
   }
 
+  claim succeeds == (not (old self).is_over() and duel.is_allowed(old @game.turns, trick))
   claim if fails { identical(self, old self) }
 
   plan = ant.plan(@game.journal)
-  earlier = copy @game
+  outset = Outset { game: @game, belief: plan.belief }
   @game.play(Turn { trick, run: plan.run })
-  @trail.push(plan.belief)
-  @history.push(earlier)
+  @history.push(outset)
 }
 
 // A trick stays on the record and counts against the budget, so only a pass can be taken back.
@@ -53,9 +51,29 @@ fn AsTrickster.take_back(edit self) -> Reply {
   }
 
   if @game.turns.is_empty() or @is_over() { return :said(["No run can be taken back."]) }
-  @game = @history.pop() else panic("the history has a game for every run")
-  _ = @trail.pop()
+  outset = @history.pop() else panic("the history has every run")
+  @game = outset.game
   :changed
+}
+
+// Whether the rules accept this line in a game that isn't over. An empty line is a pass.
+spec fn is_legal(line: Str, game: Duel) -> Bool {
+  match command.parse_trickster(line) {
+    some(:play(trick)) => duel.is_allowed(game.turns, trick)
+    some(:pass) => true
+    some(:back) => game.turns.last() is some(turn) and turn.trick is none
+    none => line.is_empty() and game.tricks_left == 0
+  }
+}
+
+// Whether this is one turn on from `earlier`, with this trick, and has kept that game as it stood.
+spec fn AsTrickster.follows(self, earlier: AsTrickster, trick: Trick?) -> Bool {
+  turn = @game.turns.last() else return false
+  outset = @history.last() else return false
+  turn.trick == trick
+    and @game.turns == earlier.game.turns + [turn]
+    and identical(outset.game, earlier.game)
+    and identical(@history, earlier.history + [outset])
 }
 
 const commands: List<Text> = [
@@ -96,60 +114,23 @@ pub AsTrickster is Session {
   }
 
   fn respond(edit self, line: Str) -> Reply {
-    spec order = command.parse_trickster(line)
-    spec was_on = not (old self).is_over()
-    spec run = ant.plan(old @game.journal).run
+    // Until the game ends, a line is obeyed just when it's legal. Any other changes nothing.
+    claim (result is :changed) == (not (old self).is_over() and is_legal(line, old @game))
+    claim if result is :said(_) { identical(self, old self) }
 
-    // Whatever is typed, any run that follows is the one that the ant chose from its journal.
-    claim if result is :changed and order != :back {
-      @game.turns.size == old @game.turns.size + 1 and @game.turns[@game.turns.size - 1].run == run
-    }
-
-    // What the ant believed as it set off is kept for the ending, and is never rewritten.
-    claim if result is :changed and order != :back {
-      @trail == old @trail + [ant.plan(old @game.journal).belief]
-    }
-
-    // A line that's refused changes nothing, and that includes a `back`.
-    claim if result is not :changed { identical(self, old self) }
-
-    // The trick that's typed is the one that's recorded, and it's only refused if the rules say so.
-    claim if order is some(:play(trick)) {
-      if was_on and duel.is_allowed(old @game.turns, trick) {
-        @game.turns == old @game.turns + [Turn { trick, run }]
-      } else {
-        result is :said(_)
-      }
-    }
-
-    // A pass records no trick, and any other line but `back` is refused.
-    spec is_pass = order == :pass or (line.is_empty() and old @game.tricks_left == 0)
-    claim if order is not some(:play(_) | :back) {
-      if was_on and is_pass {
-        @game.turns == old @game.turns + [Turn { trick: none, run }]
-      } else {
-        result is :said(_)
-      }
-    }
-
-    // Until the game ends, `back` takes back a pass and its belief, and never any other turn.
-    claim if order == :back {
-      if was_on and (old @game.turns).last() is some(turn) and turn.trick is none {
-        result is :changed
-          and @game.turns + [turn] == old @game.turns
-          and @trail == (old @trail)[..@game.turns.size]
-      } else {
-        result is :said(_)
-      }
-    }
-
-    // Each run keeps the game as it stood, and `back` returns to the last one that was kept.
+    // A line that's obeyed plays one turn as it was typed, or takes back one pass.
     claim if result is :changed {
-      if order == :back {
-        identical(@history + [@game], old @history)
-      } else {
-        identical(@history, old @history + [old @game])
+      match command.parse_trickster(line) {
+        some(:play(trick)) => @follows(old self, trick)
+        some(:pass) | none => @follows(old self, none)
+        some(:back) => (old self).follows(self, none)
       }
+    }
+
+    // A new run, and the belief that's kept for the ending, come from the ant's journal alone.
+    claim if @history.size > old @history.size {
+      plan = ant.plan(old @game.journal)
+      @game.turns.last()?.run == plan.run and @history.last()?.belief == plan.belief
     }
 
     // Whatever is typed, no trick is given back or struck from the record.
@@ -159,7 +140,7 @@ pub AsTrickster is Session {
     }
 
     // A game that's over stays as it ended.
-    claim if not was_on { identical(self, old self) }
+    claim if (old self).is_over() { identical(self, old self) }
 
     trick: Trick? = match command.parse_trickster(line) {
       some(:play(chosen)) => chosen
@@ -181,7 +162,7 @@ pub AsTrickster is Session {
       and verdict.ends_with("You win!") == (@game.true_outcome() == :overheated)
 
     proof duel.right_side_wins(@game)
-    var lines = ending.lines(@game, @trail)
+    var lines = ending.lines(@game, @history.map(outset => outset.belief))
     lines.push(match @game.journal.outcome() {
       some(:home) => "The ant slips into its nest with every crumb. The ant wins."
       some(:overheated) => "The sand is too hot to cross, and the ant is still out. You win!"

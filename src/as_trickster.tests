@@ -3,7 +3,7 @@ import ./trickster
 import ./witness { Seen }
 
 fn resumed_after(first: Turn) -> AsTrickster {
-  AsTrickster { game: played([first]), trail: [Belief {}], history: [played([])] }
+  AsTrickster { game: played([first]), history: [Outset { game: played([]), belief: Belief {} }] }
 }
 
 test "ants that have sensed the same make the same run, wherever they really are" {

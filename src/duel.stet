@@ -160,10 +160,7 @@ pub fn Duel.play(edit self, turn: Turn) {
     @tricks_left == old @tricks_left and @stride == old @stride and @desert == old @desert
   }
 
-  // Until the game ends, the ant can always run.
-  claim if turn.trick is none and (old @journal).outcome() is none { succeeds }
-
-  // Until then, a trick is accepted just when the rules allow it.
+  // Until the game ends, a turn is accepted just when the rules allow it, as they do any pass.
   claim succeeds == ((old @journal).outcome() is none and is_allowed(old @turns, turn.trick))
 
   // The turn is recorded as it's played, and earlier ones aren't rewritten.
