@@ -1,6 +1,7 @@
-// The options, and the question of which side to play. The game's rules are tested in play/.
+// The options, and the question of which side to play. The game's rules are tested in the
+// play_*.tests files.
 import server/scenarios { run_command }
-import ./play/terminal { with_tool }
+import ./terminal { with_tool }
 
 test "the role is asked for until it's given" with scenarios {
   with_tool(() => {

@@ -1,8 +1,8 @@
-// Helpers that run the real main on a simulated machine. Each other file in this folder uses them
-// to test one rule as a player meets it.
+// Helpers that run the real main on a simulated machine. Each play_*.tests file uses them to test
+// one rule as a player meets it.
 import server/scenarios { run_command }
-import /src/main
-import /src/session { Level }
+import ./main
+import ./session { Level }
 
 pub fn with_tool(scene: fn()) { scenarios.run(main.main, autostart: false, scene) }
 

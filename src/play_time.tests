@@ -1,6 +1,6 @@
 // Only a run costs time, and the wait for it gives no trick away.
 import server/scenarios { run_command, start_command, wait }
-import /src/grid { Run }
+import ./grid { Run }
 import ./terminal { with_tool }
 
 test "help and mistakes take no time" with scenarios {
