@@ -24,7 +24,6 @@
 - On every map, zoomed out or not, the nest and the crumbs cover a landmark, and `@` covers everything.
 - A crumb's spot can still be smelled after the crumb is taken. Nothing is smelled before the first run.
 - The believed path includes the ant's corrections, so a moved landmark bends it too. A run's believed stop is where the ant expected to end as it set off, before it sensed anything there.
-- `quit`, or the end of the input, reveals the game so far and exits with 0.
 
 ### A human ant's count
 - When a smell, a `trust` or an `at` puts the count at a place that fits the last run at another stride, the count adopts that stride. During a smell, if `where` doesn't list the legs that this would leave, the count takes those of number 1.
@@ -40,10 +39,9 @@
 - The word `pick` with anything but a number on the list after it, or nothing, gets `Pick one of the numbers that "where" lists.` `pick2` is another word, so it's mistyped, as is any other line that starts with `where` or `try`.
 
 ### The trickster
-- The trickster sees everything, including the coming run. So "tracking possible positions" means, for either computer player, the places that the ant could be in for all that the ant knows.
+- Either trickster sees everything. So "tracking possible positions" means, for either computer player, the places that the ant could be in for all that the ant knows.
 - Giving the ant its normal legs back costs a trick.
 - When the last run had a trick, `back` gets `That run had a trick, so it can't be taken back.` Before the first run it gets `No run can be taken back.`, and `back` with anything after it is mistyped.
-- An empty line only passes once the trickster has no tricks left.
 
 ### The computer ant
 - With a sure win, it makes its usual run if that keeps the win. Otherwise it makes the one that it rates best of those that do, and doesn't call it a detour. Each reply comes within a second.
